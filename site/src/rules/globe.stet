@@ -1,0 +1,48 @@
+// Places on the globe, which is a sphere of radius 1.
+//
+// Angles and lengths are whole numbers of small units, so that the rules built on them are exact
+// and can be proved.
+
+// Angles are counted in hundredths of a degree.
+pub const degree = 100
+pub const pole = 90 * degree
+pub const half_turn = 180 * degree
+pub const full_turn = 360 * degree
+
+// Lengths and scales are counted in millionths.
+pub const one = 1_000_000
+
+pub type Latitude = Int where -pole <= it <= pole
+pub type Longitude = Int where -half_turn <= it <= half_turn
+pub data Place { latitude: Latitude, longitude: Longitude }
+
+// A line of latitude, by its whole number of degrees from the equator.
+pub type Parallel = Int where 0 <= it <= 90
+
+// The strip between a parallel and the next one toward the pole.
+pub type Band = Int where 0 <= it < 90
+
+pub fn Place.at(latitude: Int, longitude: Int) -> Place {
+  Place { latitude: latitude * degree, longitude: longitude * degree }
+}
+
+pub fn degrees(angle: Int) -> F64 { F64(angle) / F64(degree) }
+pub fn radians(angle: Int) -> F64 { degrees(angle).to_radians() }
+
+pub fn from_millionths(count: Int) -> F64 { F64(count) / F64(one) }
+pub fn to_millionths(number: F64) -> Int { (number * F64(one)).round().to_int_clamped() }
+
+type Cosine = Int where 17_000 <= it <= one
+
+const cosines: List<Cosine> = List.filled_by(90, parallel => cosine(parallel))
+
+fn cosine(parallel: Int) -> Cosine { to_millionths(F64(parallel).to_radians().cos()) }
+
+// How long a parallel is on the globe, where the equator is `one`.
+pub fn true_length(parallel: Parallel) -> Int {
+  claim if parallel == 90 { result == 0 } else { 17_000 <= result <= one }
+
+  if parallel == 90 { 0 } else { cosines[parallel] }
+}
+
+expect true_length(0) == one and true_length(60) == one / 2 and true_length(89) == 17_452

@@ -1,0 +1,106 @@
+// A map projection with straight, level parallels, whose south mirrors its north.
+//
+// It's a table, as Robinson's was. Each whole degree of latitude has a length and a height, and
+// whatever lies between two of them is placed in proportion.
+import ./globe { Band, Latitude, Parallel, Place, degree, one, pole, true_length }
+
+pub const max_length = 3 * one / 2
+pub const max_spacing = 3 * one
+
+// How long a parallel is drawn, where the globe's equator is `one`.
+pub type Length = Int where 0 <= it <= max_length
+
+// How tall a band is drawn, where its height on the globe is `one`. It can't be zero.
+pub type Spacing = Int where 1 <= it <= max_spacing
+
+// A position on the map, with north and east positive. A degree along the globe's equator is
+// `units_per_degree` both ways.
+pub data Point { x: Int, y: Int }
+
+pub const units_per_degree = one * degree * degree
+
+pub type Projection {
+  pub readonly lengths: List<Length>,
+  pub readonly spacings: List<Spacing>,
+  heights: List<Int>,
+}
+  claim @lengths.size == 91 and @spacings.size == 90 and @heights.size == 91
+  claim every parallel in 0..=90 { @lengths[parallel] >= min_length(parallel) }
+  claim @heights[0] == 0
+  claim every band in 0..90 { @heights[band + 1] == @heights[band] + @spacings[band] }
+
+// A parallel keeps a third of its true length, so only a pole can shrink to a point. Any shorter,
+// and equal area would take more than `max_spacing`.
+pub fn min_length(parallel: Parallel) -> Length { true_length(parallel).ceil_div(3) }
+
+// Any numbers make a projection, since those that are out of range stop at the nearest limit.
+pub fn Projection.new(lengths: [Int], spacings: [Int]) -> Projection {
+  require lengths.size == 91 and spacings.size == 90
+  claim every parallel in 0..=90 {
+    result.lengths[parallel] == lengths[parallel].clamp(min_length(parallel), max_length)
+  }
+
+  claim every band in 0..90 {
+    result.spacings[band] == spacings[band].clamp(1, max_spacing)
+  }
+
+  kept_lengths: List<Length> =
+    List.filled_by(91, parallel => lengths[parallel].clamp(min_length(parallel), max_length))
+  kept_spacings: List<Spacing> = List.filled_by(90, band => spacings[band].clamp(1, max_spacing))
+  Projection { lengths: kept_lengths, spacings: kept_spacings, heights: stacked(kept_spacings) }
+}
+
+fn stacked(spacings: [Spacing]) -> List<Int> {
+  claim result.size == spacings.size + 1 and result[0] == 0
+  claim every band in 0..spacings.size { result[band + 1] == result[band] + spacings[band] }
+
+  var heights: List<Int> = [0]
+  for band, spacing in spacings { heights.push(heights[band] + spacing) }
+  heights
+}
+
+// The band that a latitude is in, and how far into it. The pole is at the top of the last one.
+fn band_of(latitude: Latitude) -> (Band, Int) {
+  band = min(latitude.abs() / degree, 89)
+  (band, latitude.abs() - band * degree)
+}
+
+// The `y` of everything at this latitude.
+pub fn Projection.height_at(self, latitude: Latitude) -> Int {
+  (band, part) = band_of(latitude)
+  height = (@heights[band] * degree + @spacings[band] * part) * degree
+  if latitude < 0 { -height } else { height }
+}
+
+// How far `x` goes for each hundredth of a degree of longitude, at this latitude.
+pub fn Projection.width_at(self, latitude: Latitude) -> Int {
+  (band, part) = band_of(latitude)
+  @lengths[band] * (degree - part) + @lengths[band + 1] * part
+}
+
+// The longitude is counted from the middle of the map.
+pub fn Projection.locate(self, place: Place) -> Point {
+  Point { x: @width_at(place.latitude) * place.longitude, y: @height_at(place.latitude) }
+}
+
+// Whatever is further north on the globe is higher on the map.
+pub proof fn parallels_stay_in_order(map: Projection, south: Place, north: Place) {
+  require south.latitude < north.latitude
+  claim map.locate(south).y < map.locate(north).y
+}
+
+// Along any parallel but a pole, whatever is further east is further right.
+pub proof fn meridians_stay_in_order(map: Projection, west: Place, east: Place) {
+  require west.latitude == east.latitude and west.latitude.abs() < pole
+  require west.longitude < east.longitude
+  claim map.locate(west).x < map.locate(east).x
+}
+
+// Two places share a spot on the map only if they're the same pole.
+pub proof fn never_folds(map: Projection, a: Place, b: Place) {
+  require a != b and map.locate(a) == map.locate(b)
+  claim a.latitude == b.latitude and a.latitude.abs() == pole
+
+  if a.latitude < b.latitude { parallels_stay_in_order(map, a, b) }
+  if b.latitude < a.latitude { parallels_stay_in_order(map, b, a) }
+}
