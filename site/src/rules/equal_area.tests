@@ -1,0 +1,50 @@
+fn sinusoidal() -> Projection {
+  Projection(List.filled_by(91, parallel => true_length(parallel)), List.filled(90, one))
+}
+
+fn square_grid() -> Projection { Projection(List.filled(91, one), List.filled(90, one)) }
+
+fn with_one_spacing(band: Band, spacing: Int) -> Projection {
+  var spacings = List.filled(90, one)
+  spacings[band] = spacing
+  Projection(sinusoidal().lengths, spacings)
+}
+
+test "one band that's just over 1% out loses the label, wherever it is" {
+  band = each(0, 44, 89)
+  expect verdict(with_one_spacing(band, 1_010_000)) == :equal_area
+  expect verdict(with_one_spacing(band, 1_010_001)) == :unequal(1)
+  expect verdict(with_one_spacing(band, 990_000)) == :equal_area
+  expect verdict(with_one_spacing(band, 989_999)) == :unequal(1)
+}
+
+test "a square grid enlarges areas by the secant of the latitude" {
+  expect area_scale(square_grid(), 60).is_near(2.0308, 0.0002)
+
+  // The secant passes 1.01 at 8.07°, so only the eight bands below that pass.
+  expect verdict(square_grid()) == :unequal(82)
+}
+
+test "spacing a square grid for equal area makes Lambert's, where the height is the sine" {
+  lambert = spacings_follow(square_grid())
+  for band in 0..90 {
+    expect (F64(lambert.spacings[band]) / 1e6).is_near((F64(band) + 0.5).to_radians().cos(), 1e-4)
+  }
+}
+
+test "giving a square grid equal-area lengths makes the sinusoidal" {
+  followed = lengths_follow(square_grid())
+  for parallel in 0..=90 {
+    expect (followed.lengths[parallel] - true_length(parallel)).abs() < 200
+  }
+
+  expect followed.spacings.all(spacing => (spacing - one).abs() < 500)
+}
+
+test "either curve can follow a jagged one" (noise: List<u16>) {
+  values = List.filled_by(91, at => 50 * Int(noise.get(at % max(noise.size, 1)) else 0))
+  jagged = Projection(values, values[..90])
+  for followed in [spacings_follow(jagged), lengths_follow(jagged)] {
+    for band in 0..90 { expect area_scale(followed, band).is_near(1.0, 0.001) }
+  }
+}
