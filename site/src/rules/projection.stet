@@ -17,7 +17,12 @@ pub type Spacing = Int where 1 <= it <= max_spacing
 // `units_per_degree` both ways.
 pub data Point { x: Int, y: Int }
 
-pub const units_per_degree = one * degree * degree
+const units_per_degree = one * degree * degree
+
+// The same position as `(x, y)` for a globe of radius 1, which is how projections are published.
+pub fn Point.in_radii(self) -> (F64, F64) { (to_radii(@x), to_radii(@y)) }
+
+fn to_radii(units: Int) -> F64 { (F64(units) / F64(units_per_degree)).to_radians() }
 
 pub type Projection {
   pub readonly lengths: List<Length>,
