@@ -1,0 +1,170 @@
+// The projection that a student is working on, and the ways to change it.
+import math { pi }
+import ./equal_area { is_equal_area }
+import ./globe { Parallel, one }
+import ./projection { Projection, max_length, max_spacing }
+
+pub type Design { pub readonly map: Projection, pub readonly is_locked: Bool }
+  claim if @is_locked { is_equal_area(@map) }
+
+// The lock only holds on a map that's already equal-area. Otherwise the map is kept, and not the
+// lock.
+pub fn Design.new(map: Projection, wants_lock: Bool = false) -> Design {
+  claim result.map == map and result.is_locked == (wants_lock and is_equal_area(map))
+
+  Design { map, is_locked: wants_lock and is_equal_area(map) }
+}
+
+// Locking keeps the parallels' lengths, and unlocking keeps everything.
+pub fn Design.with_lock(self, is_locked: Bool) -> Design {
+  claim result.is_locked == is_locked and result.map.lengths == @map.lengths
+  claim if not is_locked { result.map == @map }
+
+  Design { map: if is_locked { equal_area.spacings_follow(@map) } else { @map }, is_locked }
+}
+
+pub table Curve | title: Str | most: Int {
+  length        | "Length"   | max_length
+  spacing       | "Spacing"  | max_spacing
+}
+
+// How many degrees each way a pull on a curve is felt.
+pub table Reach | title: Str | degrees: F64 {
+  narrow        | "Narrow"   | 15.0
+  medium        | "Medium"   | 35.0
+  wide          | "Wide"     | 70.0
+}
+
+// A spacing belongs to a band, so at a parallel it's the mean of those on either side.
+pub fn Curve.at(self, map: Projection, parallel: Parallel) -> Int {
+  match self {
+    :length => map.lengths[parallel]
+    :spacing => (map.spacings[max(parallel - 1, 0)] + map.spacings[min(parallel, 89)]) / 2
+  }
+}
+
+fn Curve.values(self, map: Projection) -> List<Int> {
+  match self {
+    :length => map.lengths.map(length => Int(length))
+    :spacing => map.spacings.map(spacing => Int(spacing))
+  }
+}
+
+// The latitude, in degrees, that one of `values` belongs to.
+fn Curve.latitude_of(self, index: Int) -> F64 {
+  F64(index) + if self is :spacing { 0.5 } else { 0.0 }
+}
+
+// Replaces one curve. If area is locked, the other follows it.
+fn Design.with_curve(self, curve: Curve, values: [Int]) -> Design {
+  claim result.is_locked == @is_locked
+  claim if not @is_locked and curve is :length { result.map.spacings == @map.spacings }
+  claim if not @is_locked and curve is :spacing { result.map.lengths == @map.lengths }
+
+  map = match curve {
+    :length => Projection(values, @map.spacings)
+    :spacing => Projection(@map.lengths, values)
+  }
+
+  if not @is_locked { return Design { map, is_locked: false } }
+  match curve {
+    :length => Design { map: equal_area.spacings_follow(map), is_locked: true }
+    :spacing => Design { map: equal_area.lengths_follow(map), is_locked: true }
+  }
+}
+
+// The lowest that one of a curve's values can be pulled.
+fn Design.least(self, curve: Curve, index: Int) -> Int {
+  if curve is :length { return projection.min_length(index) }
+  true_length = (globe.true_length(index) + globe.true_length(index + 1)) / 2
+
+  // With the lock on, tighter spacing would call for parallels that are too long.
+  if @is_locked { true_length * one / max_length } else { true_length / 5 }
+}
+
+// Pulls a curve to `target` at one parallel, or as near as it can go. Its neighbors come along,
+// less and less out to the edge of the reach.
+pub fn Design.bent(self, curve: Curve, parallel: Parallel, target: Int, reach: Reach) -> Design {
+  claim result.is_locked == @is_locked
+  claim if not @is_locked and curve is :length { result.map.spacings == @map.spacings }
+  claim if not @is_locked and curve is :spacing { result.map.lengths == @map.lengths }
+
+  values = curve.values(@map)
+  pull = target - curve.at(@map, parallel)
+  rooms = List.filled_by(values.size, index => {
+    F64(
+      max(
+        if pull > 0 { curve.most - values[index] } else { values[index] - @least(curve, index) },
+        0,
+      )
+    )
+  })
+
+  held_room = rooms[min(parallel, rooms.size - 1)]
+  if pull == 0 or held_room == 0.0 { return self }
+
+  distance = min(F64(pull.abs()), held_room)
+  @with_curve(curve, List.filled_by(values.size, index => {
+    // A value that's close to its limit moves less, so the curve eases up to it with no corner.
+    ease = 2.0 * rooms[index] / (rooms[index] + held_room)
+    share = influence(curve.latitude_of(index), F64(parallel), reach) * ease
+    move = min(distance * share, rooms[index]).round().to_int_clamped()
+    values[index] + if pull > 0 { move } else { -move }
+  }))
+}
+
+// A pull in the north has a twin in the south. Adding the two keeps the equator free of a kink.
+fn influence(latitude: F64, held: F64, reach: Reach) -> F64 {
+  (bell(latitude - held, reach) + bell(latitude + held, reach)) / (1.0 + bell(2.0 * held, reach))
+}
+
+fn bell(offset: F64, reach: Reach) -> F64 {
+  if offset.abs() >= reach.degrees {
+    0.0
+  } else {
+    (1.0 + (pi * offset / reach.degrees).cos()) / 2.0
+  }
+}
+
+// Moves a parallel to the height `target`, or as near as it can go, by bending the spacing just
+// below it. So the parallels above are pushed along, and none can be overtaken.
+pub fn Design.raised(self, parallel: Parallel, target: Int, reach: Reach) -> Design {
+  claim result.is_locked == @is_locked
+
+  latitude = parallel * globe.degree
+  if target == @map.height_at(latitude) { return self }
+  below = max(parallel - 8, 0)
+  var low = 0, high = max_spacing
+  while high - low > 1 {
+    middle = (low + high) / 2
+    if @bent(:spacing, below, middle, reach).map.height_at(latitude) < target {
+      low = middle
+    } else {
+      high = middle
+    }
+  }
+
+  @bent(:spacing, below, high, reach)
+}
+
+// Irons out small bumps in both curves.
+pub fn Design.smoothed(self) -> Design {
+  claim result.is_locked == @is_locked
+
+  with_lengths = @with_curve(:length, blurred(Curve.length.values(@map)))
+  if @is_locked { return with_lengths }
+  with_lengths.with_curve(:spacing, blurred(Curve.spacing.values(@map)))
+}
+
+// Each pass moves every value toward its neighbors. The last stays, so a pointed pole stays one.
+fn blurred(values: [Int]) -> List<Int> {
+  var smooth = values.map(value => value)
+  for _ in 0..40 {
+    smooth = List.filled_by(values.size, index => {
+      if index == values.size - 1 { return smooth[index] }
+      (smooth[(index - 1).abs()] + 2 * smooth[index] + smooth[index + 1] + 2) / 4
+    })
+  }
+
+  smooth
+}

@@ -1,0 +1,80 @@
+import ./standards { Standard }
+
+fn start(standard: Standard, is_locked: Bool = false) -> Design {
+  Design(standard.projection()).with_lock(is_locked)
+}
+
+fn reading(design: Design, curve: Curve, parallel: Parallel) -> F64 {
+  globe.from_millionths(curve.at(design.map, parallel))
+}
+
+test "a curve goes where it's pulled, whether or not area is locked" {
+  design = start(:equal_earth, is_locked: each(false, true))
+  (curve, parallel, reach) = (each(Curve.all), each(0, 15, 45, 75, 90), each(Reach.all))
+  bent = design.bent(curve, parallel, 800_000, reach)
+  expect reading(bent, curve, parallel).is_near(0.8, 0.005)
+}
+
+test "a pull fades out at the edge of its reach" {
+  bent = start(:plate_carree).bent(:length, 45, 600_000, :narrow)
+  expect bent.map.lengths[30] == one and bent.map.lengths[60] == one
+  expect 600_000 < bent.map.lengths[40] < bent.map.lengths[35] < one
+}
+
+test "a pull that goes nowhere changes nothing" {
+  design = start(:mollweide, is_locked: true)
+  expect design.bent(:spacing, 45, Curve.spacing.at(design.map, 45), :wide) == design
+  expect design.raised(45, design.map.height_at(45_00), :wide) == design
+}
+
+test "with area locked, halving a parallel's length doubles its spacing, and the other way round" {
+  design = start(:sinusoidal, is_locked: true)
+  expect reading(design.bent(:length, 0, one / 2, :medium), :spacing, 0).is_near(2.0, 0.005)
+  expect reading(design.bent(:spacing, 60, 2 * one, :medium), :length, 60).is_near(0.25, 0.005)
+}
+
+test "a parallel goes to the height that it's raised or lowered to" {
+  design = start(:robinson, is_locked: each(false, true))
+  parallel = each(15, 45, 90)
+  target = design.map.height_at(parallel * 100) * each(97, 110) / 100
+  raised = design.raised(parallel, target, :medium)
+  expect (raised.map.height_at(parallel * 100) - target).abs() < target / 10_000
+}
+
+test "a parallel that's dragged across the equator stops above the one below it" {
+  map = start(:robinson).raised(30, -1_000_000_000_000, :narrow).map
+  expect 0 < map.height_at(15_00) < map.height_at(30_00) < map.height_at(45_00)
+}
+
+test "smoothing lowers a bump, and leaves a flat curve and a pointed pole alone" {
+  bump = start(:plate_carree).bent(:length, 45, 1_400_000, :narrow)
+  expect 1.2 < reading(bump.smoothed(), :length, 45) < 1.35
+  expect start(:plate_carree).smoothed() == start(:plate_carree)
+  expect start(:mollweide).smoothed().map.lengths[90] == start(:mollweide).map.lengths[90]
+}
+
+type Step = bend(Curve, Parallel, i8, Reach) | raise(Parallel, i8, Reach) | lock(Bool) | smooth
+
+test "no run of changes folds the map, or lets a locked one lose its areas" (
+  standard: Standard,
+  steps: List<Step>,
+) {
+  var design = start(standard)
+  for step in steps[..min(steps.size, 8)] {
+    design = match step {
+      :bend(curve, parallel, amount, reach) =>
+        design.bent(curve, parallel, 30_000 * Int(amount), reach)
+      :raise(parallel, amount, reach) =>
+        design.raised(parallel, 10_000_000_000 * Int(amount), reach)
+      :lock(is_locked) => design.with_lock(is_locked)
+      :smooth => design.smoothed()
+    }
+
+    for band in 0..90 {
+      expect design.map.height_at(band * 100) < design.map.height_at(band * 100 + 100)
+      if design.is_locked {
+        expect equal_area.area_scale(design.map, band).is_near(1.0, 0.001)
+      }
+    }
+  }
+}
