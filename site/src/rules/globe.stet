@@ -26,6 +26,21 @@ pub fn Place.at(latitude: Int, longitude: Int) -> Place {
   Place { latitude: latitude * degree, longitude: longitude * degree }
 }
 
+// The same meridian, named by a longitude that's in range. One that's already in range is kept.
+pub fn wrapped(longitude: Int) -> Longitude {
+  claim (result - longitude) % full_turn == 0
+  claim if longitude.abs() <= half_turn { result == longitude }
+
+  if longitude.abs() <= half_turn { return longitude }
+  (longitude + half_turn).floor_mod(full_turn) - half_turn
+}
+
+// The same place, with its longitude counted from `meridian`.
+pub fn Place.seen_from(self, meridian: Int) -> Place {
+  Place { latitude: @latitude, longitude: wrapped(@longitude - meridian) }
+}
+
+pub fn from_degrees(angle: F64) -> Int { (angle * F64(degree)).round().to_int_clamped() }
 pub fn degrees(angle: Int) -> F64 { F64(angle) / F64(degree) }
 pub fn radians(angle: Int) -> F64 { degrees(angle).to_radians() }
 

@@ -84,8 +84,11 @@ pub fn Projection.width_at(self, latitude: Latitude) -> Int {
 }
 
 // The longitude is counted from the middle of the map.
-pub fn Projection.locate(self, place: Place) -> Point {
-  Point { x: @width_at(place.latitude) * place.longitude, y: @height_at(place.latitude) }
+pub fn Projection.locate(self, place: Place) -> Point { @point(place.latitude, place.longitude) }
+
+// A longitude past 180° gives a point beyond the map's edge.
+pub fn Projection.point(self, latitude: Latitude, longitude: Int) -> Point {
+  Point { x: @width_at(latitude) * longitude, y: @height_at(latitude) }
 }
 
 // Whatever is further north on the globe is higher on the map.

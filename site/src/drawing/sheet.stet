@@ -1,0 +1,73 @@
+// Lays a projection out in the map's frame, and draws its outline, grid and lands.
+import ../rules/globe { Latitude, Longitude, Place, degree, full_turn, half_turn, pole }
+import ../rules/projection { Point, Projection }
+import ../rules/world { Land }
+import ./paths { Pixel }
+
+pub const width = 1000.0
+pub const height = 520.0
+
+// The grid has a line, and the curves have a handle, every so many degrees.
+pub const grid_step = 15
+
+// Maps are drawn at this scale while they fit, so that a change of size can be seen.
+const usual_scale = 170.0
+const side_margin = 44.0
+const top_margin = 16.0
+
+// `scale` is how many pixels the globe's radius takes, and `meridian` is in the middle.
+pub data Sheet { map: Projection, scale: F64, meridian: Longitude = 0 }
+
+pub fn fitting_scale(map: Projection) -> F64 {
+  widest = (map.lengths.max() else panic("a map has parallels")) * degree
+  (right, top) = Point { x: widest * half_turn, y: map.height_at(pole) }.in_radii()
+  min(usual_scale, min((width / 2.0 - side_margin) / right, (height / 2.0 - top_margin) / top))
+}
+
+// The longitude is counted from the middle of the map.
+pub fn Sheet.pixel(self, latitude: Latitude, longitude: Int) -> Pixel {
+  (x, y) = @map.point(latitude, longitude).in_radii()
+  Pixel { x: width / 2.0 + x * @scale, y: height / 2.0 - y * @scale }
+}
+
+pub fn Sheet.pixel_of(self, place: Place) -> Pixel {
+  @pixel(place.latitude, place.seen_from(@meridian).longitude)
+}
+
+// A meridian from south to north, with a corner at each row of the projection's table.
+fn Sheet.meridian_pixels(self, longitude: Int) -> List<Pixel> {
+  List.filled_by(181, row => @pixel((row - 90) * degree, longitude))
+}
+
+pub fn Sheet.outline(self) -> Text {
+  paths.ring(@meridian_pixels(-half_turn) + @meridian_pixels(half_turn).reversed())
+}
+
+pub fn Sheet.parallel(self, latitude: Latitude) -> Text {
+  paths.line([@pixel(latitude, -half_turn), @pixel(latitude, half_turn)])
+}
+
+pub fn Sheet.grid(self) -> Text {
+  var path = ""
+  for latitude in -90 + grid_step..90 by grid_step { path.add(@parallel(latitude * degree)) }
+  for longitude in -180..180 by grid_step {
+    path.add(paths.line(@meridian_pixels(globe.wrapped(longitude * degree - @meridian))))
+  }
+
+  path
+}
+
+// A land that lies across the edge is drawn at both sides, and the outline clips what's outside.
+pub fn Sheet.coast(self, land: Land) -> Text {
+  middle = land.middle.seen_from(@meridian).longitude
+  longitudes = land.coast.map(place => middle + place.seen_from(land.middle.longitude).longitude)
+  var path = ""
+  for shift in [-full_turn, 0, full_turn] {
+    if not longitudes.any(longitude => (longitude + shift).abs() < half_turn) { continue }
+    path.add(paths.ring(List.filled_by(longitudes.size, at => {
+      @pixel(land.coast[at].latitude, longitudes[at] + shift)
+    })))
+  }
+
+  path
+}

@@ -1,0 +1,16 @@
+.map { position: relative; }
+svg { display: block; width: 100%; overflow: visible; user-select: none; }
+path { stroke-linejoin: round; stroke-linecap: round; }
+
+.grid, .equator, .outline { fill: none; stroke: var(--ink); }
+.grid { stroke-width: 0.6; opacity: 0.25; }
+.equator { stroke-width: 0.8; opacity: 0.45; }
+.outline { stroke-width: 1.5; }
+
+.land-name {
+  fill: var(--ink);
+  font: italic 14px var(--font-heading);
+  letter-spacing: 0.08em;
+  text-anchor: middle;
+  dominant-baseline: middle;
+}

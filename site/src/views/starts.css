@@ -1,0 +1,6 @@
+.starts { display: flex; align-items: center; gap: 0.4rem; overflow-x: auto; padding: 3px; margin: -3px; }
+.eyebrow { flex: none; margin-inline-end: 0.4rem; }
+button { flex: none; gap: 0.5rem; border-radius: 2rem; background: var(--panel); font-weight: 500; }
+button[aria-pressed="true"] { background: var(--ink); border-color: var(--ink); color: var(--panel); }
+svg { width: 2.1rem; height: auto; }
+path { fill: var(--sea); stroke: currentColor; stroke-width: 34; stroke-linejoin: round; }
