@@ -10,6 +10,9 @@
   --rule: light-dark(#e2dac8, #303c46);
   --ink: light-dark(#1e3442, #dfe8ec);
   --sea: light-dark(#cfe5ec, #1c3a4c);
+  --length-tint: light-dark(#b8480f, #ffa368);
+  --spacing-tint: light-dark(#4a48b8, #aaa8ff);
+  --good: light-dark(#1c7a48, #6fd6a0);
   --coast: light-dark(#6f7f78, #0f2330);
 }
 
@@ -21,9 +24,15 @@ html, body { background: var(--paper); }
 .masthead { display: flex; flex-wrap: wrap; align-items: center; justify-content: space-between; gap: 0.5rem 1rem; margin-block-end: 0.75rem; }
 .masthead hgroup { display: flex; flex-flow: row wrap; align-items: baseline; gap: 0.1rem 1rem; }
 .masthead h1 { color: var(--ink); font-size: 1.75rem; }
+.actions { display: flex; gap: 0.25rem; }
 
 .panel { min-width: 0; padding: 0.85rem 1rem; border: 1px solid var(--rule); border-radius: 0.75rem; background: var(--panel); }
 .eyebrow { color: var(--muted-foreground); font: 600 0.72rem var(--font-sans); letter-spacing: 0.07em; text-transform: uppercase; }
+
+.bench { display: grid; grid-template-columns: minmax(0, 1fr) clamp(21rem, 30%, 27rem); gap: 0.75rem; }
+
+.length { --tint: var(--length-tint); }
+.spacing { --tint: var(--spacing-tint); }
 
 .sea { fill: var(--sea); }
 .land { fill: light-dark(#e9e2c4, #6b6f58); stroke: var(--coast); stroke-width: 0.7; stroke-linejoin: round; }

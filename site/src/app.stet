@@ -1,27 +1,75 @@
 // Bend a World Map: a page on which to invent a map projection, and see what it distorts.
+import icons { Icon }
 import site
+import widgets/shortcuts
 import widgets/tooltips
+import ./editor
+import ./views/curves { Curves }
 import ./views/map { WorldMap }
 import ./views/starts { Starts }
 
 const config = site.Config { base: "./" }
 
+type Command = undo | redo | cancel
+
+const commands: List<shortcuts.Command<Command>> = [
+  shortcuts.Command { id: Command.undo, label: "Undo", keys: "mod+z" },
+  shortcuts.Command { id: Command.redo, label: "Redo", keys: "mod+shift+z" },
+  shortcuts.Command { id: Command.cancel, label: "Cancel a drag", keys: "escape" },
+]
+
+fn run(command: Command) {
+  match command {
+    :undo => editor.undo_step()
+    :redo => editor.redo_step()
+    :cancel => editor.cancel_drag()
+  }
+}
+
 view Page() {
-  <div class="page">
-    <header class="masthead">
-      <hgroup>
-        <h1>"Bend a World Map"</h1>
-        <p>
-          "No flat map is true to the globe. Drag the handles, and choose what yours gets wrong."
-        </p>
-      </hgroup>
-    </header>
+  var listener = shortcuts.Listener()
+
+  <div
+    class="page"
+    on.keydown={if @listener.press(event, commands) is some(command) { run(command) }}
+  >
+    <Masthead/>
     <main>
       <Starts/>
       <div class="bench">
         <section class="panel map-panel" aria-label="Map"><WorldMap/></section>
+        <Curves/>
       </div>
     </main>
     <tooltips.Tooltips/>
   </div>
+}
+
+view Masthead() {
+  <header class="masthead">
+    <hgroup>
+      <h1>"Bend a World Map"</h1>
+      <p>"No flat map is true to the globe. Drag the handles, and choose what yours gets wrong."</p>
+    </hgroup>
+    <div class="actions">
+      <button
+        class="ghost icon"
+        aria-label="Undo"
+        data-tip="Undo"
+        disabled={not editor.can_undo}
+        on.click={run(:undo)}
+      >
+        <Icon name={icons.undo_2}/>
+      </button>
+      <button
+        class="ghost icon"
+        aria-label="Redo"
+        data-tip="Redo"
+        disabled={not editor.can_redo}
+        on.click={run(:redo)}
+      >
+        <Icon name={icons.redo_2}/>
+      </button>
+    </div>
+  </header>
 }

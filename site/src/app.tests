@@ -1,14 +1,115 @@
-import test_tabs { css, open_tab }
+import test_tabs { BrowserTab, css, open_blank_tab, open_tab }
+import ./helpers { chosen_start, drag_by, pull, reading }
 
 with test_tabs
 
 test "the page opens on Robinson's projection, and can start from another" {
   tab = open_tab("/")
-  expect tab.texts(css(".starts [aria-pressed=true]")) == ["Robinson"]
+  expect chosen_start(tab) == ["Robinson"]
   tab.click("Plate carrée")
-  expect tab.texts(css(".starts [aria-pressed=true]")) == ["Plate carrée"]
+  expect chosen_start(tab) == ["Plate carrée"]
 
   // That map is twice as wide as it's tall, and 912 pixels is all the width there is.
   outline = tab.attribute(css(".map .outline"), "d") else ""
   expect outline.starts_with("M44,488L") and outline.contains("L44,32L956,32L")
+}
+
+fn square_grid_tab() -> BrowserTab {
+  tab = open_tab("/")
+  tab.click("Plate carrée")
+  tab
+}
+
+// In pixels. That stands for a length of 1.5, or a spacing of 3.
+fn plot_width(tab: BrowserTab) -> F64 { tab.bounding_box(css(".plot.length")).width }
+
+test "the curves show the projection's own numbers" {
+  tab = open_tab("/")
+  tab.click("Mercator")
+  expect tab.texts(css(".plot.spacing .amount"))
+    == ["1.00", "1.04", "1.15", "1.41", "2.00", "3.00", "3.00"]
+  tab.click("Sinusoidal")
+  expect tab.texts(css(".plot.length .amount"))
+    == ["1.00", "0.97", "0.87", "0.71", "0.50", "0.26", "0.00"]
+
+  // At 60°, two thirds of the way up, a length of 0.5 is a third of the way across.
+  expect (tab.attribute(css(".length .curve"), "d") else "").contains("L33.3,33.3L")
+}
+
+test "a handle follows the pointer, and the whole drag is one step to undo" {
+  tab = square_grid_tab()
+  pull(tab, "Length at 90°", -plot_width(tab) / 3.0, 0.0)
+  expect reading(tab, "Length at 90°") == "0.50" and reading(tab, "Length at 45°") == "1.00"
+  tab.pointer_up()
+  expect chosen_start(tab).is_empty() and reading(tab, "Spacing at 90°") == "1.00"
+
+  tab.click("Undo")
+  expect chosen_start(tab) == ["Plate carrée"]
+  tab.press("ctrl+shift+z")
+  expect reading(tab, "Length at 90°") == "0.50" and tab.is_disabled("Redo")
+}
+
+test "a handle that's dragged far past its plot stops at its limit" {
+  tab = square_grid_tab()
+  drag_by(tab, "Spacing at 0°", -600.0, 0.0)
+  expect reading(tab, "Spacing at 0°") == "0.20"
+}
+
+test "a press that doesn't move leaves nothing to undo" {
+  tab = open_tab("/")
+  tab.click("Length at 45°")
+  expect tab.is_disabled("Undo") and chosen_start(tab) == ["Robinson"]
+}
+
+test "Escape takes a drag back, and later moves don't resume it" {
+  tab = open_tab("/")
+  pull(tab, "Length at 45°", -40.0, 0.0)
+  expect chosen_start(tab).is_empty()
+  tab.press("escape")
+  tab.point_at(css(".plot.length"), 10.0, 10.0)
+  tab.pointer_up()
+  expect chosen_start(tab) == ["Robinson"] and tab.is_disabled("Undo")
+}
+
+test "Undo in the middle of a drag takes back just that drag" {
+  tab = square_grid_tab()
+  pull(tab, "Length at 45°", -40.0, 0.0)
+  tab.press("ctrl+z")
+  tab.point_at(css(".plot.length"), 10.0, 10.0)
+  tab.pointer_up()
+  expect chosen_start(tab) == ["Plate carrée"]
+}
+
+test "a second finger doesn't disturb a drag, and a canceled touch takes it back" {
+  tab = open_blank_tab()
+  tab.add_touch_screen()
+  tab.visit("/")
+  tab.click("Plate carrée")
+  tab.finger_down("Length at 90°", 14.0, 14.0)
+  tab.finger_move("Length at 90°", 14.0 - plot_width(tab) / 3.0, 14.0)
+  tab.finger_down("Spacing at 30°", 14.0, 14.0, finger: 2)
+  tab.finger_move("Spacing at 30°", 50.0, 14.0, finger: 2)
+  tab.finger_up(finger: 2)
+  expect reading(tab, "Length at 90°") == "0.50" and reading(tab, "Spacing at 30°") == "1.00"
+  tab.cancel_touch()
+  expect chosen_start(tab) == ["Plate carrée"]
+}
+
+test "the arrow keys move a handle, and the reach decides whether its neighbors come too" {
+  tab = square_grid_tab()
+  tab.click("Narrow")
+  tab.press_in("Spacing at 45°", "shift+right")
+  tab.press("left")
+  expect reading(tab, "Spacing at 45°") == "1.09" and reading(tab, "Spacing at 60°") == "1.00"
+  tab.click("Wide")
+  tab.press_in("Spacing at 45°", "shift+right")
+  expect reading(tab, "Spacing at 60°") == "1.09"
+}
+
+test "Smooth lowers a narrow bump" {
+  tab = square_grid_tab()
+  tab.click("Narrow")
+  tab.press_in("Length at 45°", "shift+right")
+  tab.click("Smooth")
+  expect reading(tab, "Length at 45°") == "1.08"
 }

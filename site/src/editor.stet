@@ -1,11 +1,87 @@
-// The design that's being edited.
-import ./rules/design { Design }
+// The design that's being edited, its history, and the drag that's under way.
+import extra/undo
+import ./drawing/paths { Pixel }
+import ./rules/design { Design, Reach }
+import ./rules/handles { Handle }
 import ./rules/standards { Standard }
 
+// Each move bends `before` afresh, so bringing the pointer back brings the design back.
+pub data Drag { handle: Handle, pointer: Int, origin: Pixel, before: Design }
+
 pub var current = Design(Standard.robinson.projection())
+pub var reach = Reach.medium
+pub var drag: Drag? = none
+var history = undo.History<Design>.new(max_steps: 200)
 
 pub live standard = standards.matching(@current.map)
+pub live can_undo = @history.can_undo()
+pub live can_redo = @history.can_redo()
+
+pub fn set_reach(choice: Reach) { @reach = choice }
 
 pub fn start_from(choice: Standard) {
-  @current = Design(choice.projection(), wants_lock: @current.is_locked)
+  change_to(Design(choice.projection(), wants_lock: @current.is_locked))
+}
+
+pub fn nudge(handle: Handle, offset: F64) { change_to(handle.moved(@current, offset, @reach)) }
+pub fn smooth() { change_to(@current.smoothed()) }
+
+// A drag that's still under way ends first, or its next move would wipe this change out.
+fn change_to(next: Design) {
+  finish_drag()
+  before = @current
+  @current = next
+  keep_step(before)
+}
+
+fn keep_step(before: Design) {
+  if before != @current { @history.record(before) }
+}
+
+pub fn undo_step() {
+  finish_drag()
+  @history.undo(edit @current)
+}
+
+pub fn redo_step() {
+  finish_drag()
+  @history.redo(edit @current)
+}
+
+// Only one handle is held at a time, so a second finger does nothing.
+pub fn grab(handle: Handle, event: PointerEvent) {
+  if event.button != 0 or (@drag is some(held) and held.pointer != event.id) { return }
+  finish_drag()
+  origin = Pixel { x: event.client_x, y: event.client_y }
+  @drag = Drag { handle, pointer: event.id, origin, before: @current }
+}
+
+// `across` and `up` are how many pixels on the screen stand for a change of 1 in a handle's value.
+pub fn pull(event: PointerEvent, across: F64, up: F64) {
+  held = @drag else return
+  if held.pointer != event.id { return }
+  offset = match held.handle {
+    :on_curve(_, _) => (event.client_x - held.origin.x) / across
+    :height(_) => (held.origin.y - event.client_y) / up
+  }
+
+  @current = held.handle.moved(held.before, offset, @reach)
+}
+
+pub fn is_held_by(event: PointerEvent) -> Bool { @drag?.pointer == event.id }
+
+pub fn finish_drag() {
+  if @drag.take() is some(held) { keep_step(held.before) }
+}
+
+pub fn cancel_drag() {
+  if @drag.take() is some(held) { @current = held.before }
+}
+
+// A button that's let go in another window is never reported.
+task let_go_on_blur {
+  loop {
+    await Window.wait_for(["blur"])
+    finish_drag()
+  }
 }

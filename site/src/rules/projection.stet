@@ -22,7 +22,11 @@ const units_per_degree = one * degree * degree
 // The same position as `(x, y)` for a globe of radius 1, which is how projections are published.
 pub fn Point.in_radii(self) -> (F64, F64) { (to_radii(@x), to_radii(@y)) }
 
-fn to_radii(units: Int) -> F64 { (F64(units) / F64(units_per_degree)).to_radians() }
+pub fn to_radii(units: Int) -> F64 { (F64(units) / F64(units_per_degree)).to_radians() }
+
+pub fn from_radii(radii: F64) -> Int {
+  (radii.to_degrees() * F64(units_per_degree)).round().to_int_clamped()
+}
 
 pub type Projection {
   pub readonly lengths: List<Length>,

@@ -1,0 +1,45 @@
+// A handle to drag, or to move with the arrow keys. The view that it's in hears the pointer's
+// moves, since only that knows its own scale.
+import ../editor
+import ../rules/handles { Handle }
+
+// `left` and `top` are percentages of the nearest positioned element.
+pub view Grip(handle: Handle, label: Str, left: F64, top: F64) {
+  live amount = handle.value(editor.current.map).to_fixed(2)
+
+  <div
+    class="grip {handle.curve().name}"
+    class.upright={handle is :height(_)}
+    class.held={editor.drag?.handle == handle}
+    class.far-right={left > 72.0}
+    style.left="{left}%"
+    style.top="{top}%"
+    role="slider"
+    tabindex="0"
+    aria-label={label}
+    aria-orientation={if handle is :height(_) { "vertical" } else { "horizontal" }}
+    aria-valuemin="0"
+    aria-valuemax={handle.most().to_fixed(2)}
+    aria-valuenow={@amount}
+    on.pointerdown={editor.grab(handle, event)}
+    on.pointermove={}
+    on.pointerup={if editor.is_held_by(event) { editor.finish_drag() }}
+    on.pointercancel={if editor.is_held_by(event) { editor.cancel_drag() }}
+    on.keydown={press(handle, event)}
+  >
+    <span class="amount" aria-hidden="true">{@amount}</span>
+  </div>
+}
+
+fn press(handle: Handle, event: KeyEvent) {
+  if event.ctrl or event.meta or event.alt { return }
+  step = if event.shift { 0.1 } else { 0.01 }
+  offset = match event.key {
+    "ArrowRight" | "ArrowUp" => step
+    "ArrowLeft" | "ArrowDown" => -step
+    else => return
+  }
+
+  event.prevent_default()
+  editor.nudge(handle, offset)
+}
