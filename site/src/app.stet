@@ -5,7 +5,7 @@ import widgets/shortcuts
 import widgets/tooltips
 import ./editor
 import ./views/curves { Curves }
-import ./views/map { WorldMap }
+import ./views/map_panel { MapPanel }
 import ./views/starts { Starts }
 
 const config = site.Config { base: "./" }
@@ -37,7 +37,7 @@ view Page() {
     <main>
       <Starts/>
       <div class="bench">
-        <section class="panel map-panel" aria-label="Map"><WorldMap/></section>
+        <MapPanel/>
         <Curves/>
       </div>
     </main>

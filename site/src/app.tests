@@ -113,3 +113,37 @@ test "Smooth lowers a narrow bump" {
   tab.click("Smooth")
   expect reading(tab, "Length at 45°") == "1.08"
 }
+
+test "the equal-area label is on just the maps that pass, whether or not they're locked" {
+  tab = square_grid_tab()
+  expect not tab.is_visible("Equal area")
+  expect tab.is_visible("Area is over 1% out at 82 of 90 checked latitudes")
+  tab.click("Mollweide")
+  expect tab.is_visible("Equal area") and not tab.is_checked("Lock equal area")
+  tab.press_in("Length at 60°", "right")
+  expect not tab.is_visible("Equal area")
+}
+
+test "locking respaces the parallels, and then either curve leads the other" {
+  tab = square_grid_tab()
+  tab.click("Lock equal area")
+  expect tab.is_visible("Equal area")
+  expect reading(tab, "Length at 60°") == "1.00" and reading(tab, "Spacing at 60°") == "0.50"
+
+  // Length times spacing stays at the cosine of 60°, which is a half.
+  for _ in 0..3 { tab.press_in("Length at 60°", "shift+left") }
+  expect reading(tab, "Length at 60°") == "0.70" and reading(tab, "Spacing at 60°") == "0.71"
+  for _ in 0..2 { tab.press_in("Spacing at 60°", "shift+right") }
+  expect reading(tab, "Length at 60°") == "0.55" and tab.is_visible("Equal area")
+}
+
+test "the lock lets go for a standard that isn't equal-area, and Undo brings it back" {
+  tab = open_tab("/")
+  tab.click("Lock equal area")
+  tab.click("Sinusoidal")
+  expect tab.is_checked("Lock equal area") and chosen_start(tab) == ["Sinusoidal"]
+  tab.click("Mercator")
+  expect not tab.is_checked("Lock equal area") and not tab.is_visible("Equal area")
+  tab.click("Undo")
+  expect tab.is_checked("Lock equal area") and tab.is_visible("Equal area")
+}

@@ -24,6 +24,7 @@ pub fn start_from(choice: Standard) {
 }
 
 pub fn nudge(handle: Handle, offset: F64) { change_to(handle.moved(@current, offset, @reach)) }
+pub fn set_lock(is_locked: Bool) { change_to(@current.with_lock(is_locked)) }
 pub fn smooth() { change_to(@current.smoothed()) }
 
 // A drag that's still under way ends first, or its next move would wipe this change out.

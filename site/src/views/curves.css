@@ -8,7 +8,7 @@
   gap: 0.7rem 1.3rem;
   padding-inline-end: 0.4rem;
 }
-h2 { color: var(--tint); font: 700 0.95rem var(--font-sans); white-space: nowrap; }
+h2 { margin: 0; color: var(--tint); font: 700 0.95rem var(--font-sans); white-space: nowrap; }
 h2 small { color: var(--muted-foreground); font-size: 0.75rem; font-weight: 400; }
 
 /* Each label has no size of its own, so that its middle falls on its line. */

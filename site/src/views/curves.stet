@@ -7,6 +7,7 @@ import ../rules/design { Curve, Reach }
 import ../rules/globe
 import ../rules/handles { Handle }
 import ./grip { Grip }
+import ./lock { Lock }
 
 pub view Curves() {
   <section class="panel curves" aria-label="Curves">
@@ -19,6 +20,7 @@ pub view Curves() {
       <Plot curve={:length} hint="of each parallel"/>
       <Plot curve={:spacing} hint="sets the heights"/>
     </div>
+    <Lock/>
     <div class="tools">
       <span class="eyebrow">"Reach"</span>
       <div class="segmented" role="group" aria-label="How far a pull reaches">
