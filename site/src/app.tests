@@ -1,3 +1,4 @@
+import math { tau }
 import test_tabs { BrowserTab, css, open_blank_tab, open_tab }
 import ./helpers { chosen_start, drag_by, pull, reading }
 
@@ -146,4 +147,37 @@ test "the lock lets go for a standard that isn't equal-area, and Undo brings it 
   expect not tab.is_checked("Lock equal area") and not tab.is_visible("Equal area")
   tab.click("Undo")
   expect tab.is_checked("Lock equal area") and tab.is_visible("Equal area")
+}
+
+// The plate carrée takes 912 of the drawing's 1000 units, and is 2π radii wide.
+fn radius_on_screen(tab: BrowserTab) -> F64 { tab.bounding_box(css(".map")).width * 0.912 / tau }
+
+test "a parallel's end can be dragged on the map, and stays under the pointer" {
+  tab = square_grid_tab()
+  handle = "Length at 60°, on the map"
+  start = tab.bounding_box(handle)
+  distance = radius_on_screen(tab) * tau / 8.0
+  pull(tab, handle, -distance, 0.0)
+  expect reading(tab, "Length at 60°") == "0.75"
+  expect tab.bounding_box(handle).x.is_near(start.x - distance, 1.0)
+}
+
+test "a parallel can be lowered on the map, but never past the ones below it" {
+  tab = square_grid_tab()
+  handle = "Height of 60°, on the map"
+  expect reading(tab, handle) == "1.05"
+  drag_by(tab, handle, 0.0, radius_on_screen(tab) * 0.2)
+  expect reading(tab, handle) == "0.85" and reading(tab, "Length at 60°") == "1.00"
+
+  drag_by(tab, handle, 0.0, 300.0)
+  expect tab.bounding_box(handle).y < tab.bounding_box("Height of 30°, on the map").y
+}
+
+test "moving the central meridian slides the lands, and isn't a change to the projection" {
+  tab = square_grid_tab()
+  tab.type("Central meridian", "-85")
+  expect tab.is_visible("85°W") and chosen_start(tab) == ["Plate carrée"]
+
+  // Calder's name is at 24°S, 84°W, and a degree is 2.53 units.
+  expect tab.attribute(css(".land-name", text: "Calder"), "transform") == "translate(502.5,320.8)"
 }

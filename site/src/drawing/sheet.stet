@@ -18,10 +18,17 @@ const top_margin = 16.0
 // `scale` is how many pixels the globe's radius takes, and `meridian` is in the middle.
 pub data Sheet { map: Projection, scale: F64, meridian: Longitude = 0 }
 
+// The scale at which the map just touches the frame.
+pub fn largest_scale(map: Projection) -> F64 { scale_within(map, width / 2.0, height / 2.0) }
+
 pub fn fitting_scale(map: Projection) -> F64 {
+  min(usual_scale, scale_within(map, width / 2.0 - side_margin, height / 2.0 - top_margin))
+}
+
+fn scale_within(map: Projection, half_width: F64, half_height: F64) -> F64 {
   widest = (map.lengths.max() else panic("a map has parallels")) * degree
   (right, top) = Point { x: widest * half_turn, y: map.height_at(pole) }.in_radii()
-  min(usual_scale, min((width / 2.0 - side_margin) / right, (height / 2.0 - top_margin) / top))
+  min(half_width / right, half_height / top)
 }
 
 // The longitude is counted from the middle of the map.

@@ -44,6 +44,17 @@ pub fn from_degrees(angle: F64) -> Int { (angle * F64(degree)).round().to_int_cl
 pub fn degrees(angle: Int) -> F64 { F64(angle) / F64(degree) }
 pub fn radians(angle: Int) -> F64 { degrees(angle).to_radians() }
 
+// These are to the nearest degree, as in "12°N, 170°W".
+pub fn Place.text(self) -> Text { "{latitude_text(@latitude)}, {longitude_text(@longitude)}" }
+pub fn latitude_text(latitude: Latitude) -> Text { angle_text(latitude, "N", "S") }
+pub fn longitude_text(longitude: Longitude) -> Text { angle_text(longitude, "E", "W") }
+
+fn angle_text(angle: Int, positive: Str, negative: Str) -> Text {
+  whole = (angle.abs() + degree / 2) / degree
+  side = if whole is 0 | 180 { "" } else if angle > 0 { positive } else { negative }
+  "{whole}°{side}"
+}
+
 pub fn from_millionths(count: Int) -> F64 { F64(count) / F64(one) }
 pub fn to_millionths(number: F64) -> Int { (number * F64(one)).round().to_int_clamped() }
 
@@ -61,3 +72,5 @@ pub fn true_length(parallel: Parallel) -> Int {
 }
 
 expect true_length(0) == one and true_length(60) == one / 2 and true_length(89) == 17_452
+expect Place { latitude: -12_50, longitude: 179_60 }.text() == "13°S, 180°"
+expect Place { latitude: -49, longitude: -3_00 }.text() == "0°, 3°W"

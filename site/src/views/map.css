@@ -1,4 +1,4 @@
-.map { position: relative; }
+.map { position: relative; --amount-opacity: 0; }
 svg { display: block; width: 100%; overflow: visible; user-select: none; }
 path { stroke-linejoin: round; stroke-linecap: round; }
 

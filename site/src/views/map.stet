@@ -1,14 +1,21 @@
 // The map itself.
-import ../drawing/sheet { Sheet }
+import math { pi }
+import ../drawing/sheet
 import ../editor
 import ../rules/world
+import ../viewer
+import ./map_grips { MapGrips, Ruler }
 
-live paper = Sheet { map: editor.current.map, scale: sheet.fitting_scale(editor.current.map) }
+// A length of 1 puts a parallel's end π radii from the middle.
+fn pull(event: PointerEvent) {
+  radius = viewer.resting_scale * event.width / sheet.width
+  editor.pull(event, across: pi * radius, up: radius)
+}
 
 pub view WorldMap() {
-  live outline = @paper.outline()
+  live outline = viewer.paper.outline()
 
-  <div class="map">
+  <div class="map" on.pointermove={pull(event)}>
     <svg
       viewBox="0 0 {sheet.width} {sheet.height}"
       role="img"
@@ -18,16 +25,18 @@ pub view WorldMap() {
       <path class="sea" d={@outline}/>
       <g clip-path="url(#map-edge)">
         for index, land in world.lands key index {
-          <path class="land land-{index}" d={@paper.coast(land)}/>
+          <path class="land land-{index}" d={viewer.paper.coast(land)}/>
         }
-        <path class="grid" d={@paper.grid()}/>
-        <path class="equator" d={@paper.parallel(0)}/>
+        <path class="grid" d={viewer.paper.grid()}/>
+        <path class="equator" d={viewer.paper.parallel(0)}/>
       </g>
       <path class="outline" d={@outline}/>
       for land in world.lands.filter(it => not it.name.is_empty()) key land.name {
-        at = @paper.pixel_of(land.middle)
+        at = viewer.paper.pixel_of(land.middle)
         <text class="land-name" transform="translate({at.text()})">{land.name}</text>
       }
+      <Ruler/>
     </svg>
+    <MapGrips/>
   </div>
 }
