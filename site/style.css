@@ -12,6 +12,7 @@
   --sea: light-dark(#cfe5ec, #1c3a4c);
   --length-tint: light-dark(#b8480f, #ffa368);
   --spacing-tint: light-dark(#4a48b8, #aaa8ff);
+  --ellipse: light-dark(#c8432f, #ff9582);
   --good: light-dark(#1c7a48, #6fd6a0);
   --coast: light-dark(#6f7f78, #0f2330);
 }

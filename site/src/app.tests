@@ -1,5 +1,5 @@
 import math { tau }
-import test_tabs { BrowserTab, css, open_blank_tab, open_tab }
+import test_tabs { BrowserTab, css, open_blank_tab, open_tab, role }
 import ./helpers { chosen_start, drag_by, pull, reading }
 
 with test_tabs
@@ -180,4 +180,23 @@ test "moving the central meridian slides the lands, and isn't a change to the pr
 
   // Calder's name is at 24°S, 84°W, and a degree is 2.53 units.
   expect tab.attribute(css(".land-name", text: "Calder"), "transform") == "translate(502.5,320.8)"
+}
+
+test "the ellipses follow the projection, and can be hidden" {
+  tab = square_grid_tab()
+
+  // At 60°N on the central meridian, the ellipse is twice as wide as the true radius of 10.13.
+  expect tab.count(css(`.ellipse[transform="matrix(20.27 0 0 10.13 500 108)"]`)) == 1
+  tab.click("Ellipses")
+  expect tab.count(css(".ellipse")) == 0
+}
+
+test "area shading clears once area is locked, and angle shading has its own key" {
+  tab = square_grid_tab()
+  tab.click(role(:button, "Area"))
+  expect tab.attribute(css(".shade.area-huge"), "d") != "" and tab.is_visible("over ×2")
+  tab.click("Lock equal area")
+  expect tab.attribute(css(".shade.area-huge"), "d") == ""
+  tab.click(role(:button, "Angle"))
+  expect tab.count(css(".shade.angle")) == 4 and tab.is_visible("over 60°")
 }

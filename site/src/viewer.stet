@@ -3,7 +3,15 @@ import ./drawing/sheet { Sheet }
 import ./editor
 import ./rules/globe { Longitude }
 
+pub table Shading | title: Str {
+  plain           | "None"
+  area            | "Area"
+  angle           | "Angle"
+}
+
 pub var meridian: Longitude = 0
+pub var shading = Shading.plain
+pub var shows_ellipses = true
 
 // During a drag the map keeps its scale, so that a handle stays under the pointer. It only shrinks
 // if it would otherwise leave the frame.
@@ -16,3 +24,5 @@ pub live paper = Sheet {
 }
 
 pub fn center_on(longitude: Int) { @meridian = globe.wrapped(longitude) }
+pub fn shade_by(choice: Shading) { @shading = choice }
+pub fn show_ellipses(is_on: Bool) { @shows_ellipses = is_on }

@@ -4,6 +4,7 @@ import ../drawing/sheet
 import ../editor
 import ../rules/world
 import ../viewer
+import ./distortion { Ellipses, Shading }
 import ./map_grips { MapGrips, Ruler }
 
 // A length of 1 puts a parallel's end π radii from the middle.
@@ -27,8 +28,10 @@ pub view WorldMap() {
         for index, land in world.lands key index {
           <path class="land land-{index}" d={viewer.paper.coast(land)}/>
         }
+        <Shading/>
         <path class="grid" d={viewer.paper.grid()}/>
         <path class="equator" d={viewer.paper.parallel(0)}/>
+        if viewer.shows_ellipses { <Ellipses/> }
       </g>
       <path class="outline" d={@outline}/>
       for land in world.lands.filter(it => not it.name.is_empty()) key land.name {

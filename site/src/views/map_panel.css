@@ -7,3 +7,7 @@ h2 { margin: 0; color: var(--ink); font-size: 1.25rem; }
 .meridian { flex: 1 1 12rem; max-width: 20rem; margin-inline-start: auto; }
 .meridian input { flex: 1; min-width: 0; }
 .longitude { width: 2.8rem; font-size: 0.85rem; font-variant-numeric: tabular-nums; }
+
+/* Under shading the map turns gray, so that its colors match the key. */
+.shaded { --sea: light-dark(#ffffff, #232d35); }
+.shaded :global(.land) { fill: light-dark(#e6e4df, #46525b); }

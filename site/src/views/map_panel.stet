@@ -1,23 +1,47 @@
 // The map, with its title above it and its options below.
 import ../editor
 import ../rules/globe { degree }
-import ../viewer
+import ../viewer { Shading }
+import ./distortion { Key }
 import ./lock { AreaLabel }
 import ./map { WorldMap }
 
 pub view MapPanel() {
-  <section class="panel map-panel" aria-label="Map">
+  <section class="panel map-panel" class.shaded={viewer.shading != :plain} aria-label="Map">
     <header>
       <h2>{editor.standard?.title else "Your projection"}</h2>
       <AreaLabel/>
     </header>
     <WorldMap/>
+    <Key/>
     <MapOptions/>
   </section>
 }
 
 view MapOptions() {
   <div class="options">
+    <div class="row">
+      <span class="eyebrow">"Shading"</span>
+      <div class="segmented" role="group" aria-label="Shading">
+        for shading in Shading.all {
+          <button
+            class="small"
+            aria-pressed={viewer.shading == shading}
+            on.click={viewer.shade_by(shading)}
+          >
+            {shading.title}
+          </button>
+        }
+      </div>
+    </div>
+    <label>
+      <input
+        type="checkbox"
+        checked={viewer.shows_ellipses}
+        on.change={viewer.show_ellipses(checked)}
+      />
+      "Ellipses"
+    </label>
     <label class="meridian">
       <span class="eyebrow">"Center"</span>
       <input
