@@ -50,9 +50,9 @@ fn Curve.values(self, map: Projection) -> List<Int> {
   }
 }
 
-// The latitude, in degrees, that one of `values` belongs to.
+// The latitude, in degrees, that one of `values` belongs to. The last spacing stands for the pole.
 fn Curve.latitude_of(self, index: Int) -> F64 {
-  F64(index) + if self is :spacing { 0.5 } else { 0.0 }
+  if self is :length { F64(index) } else if index == 89 { 90.0 } else { F64(index) + 0.5 }
 }
 
 // Replaces one curve. If area is locked, the other follows it.
@@ -92,30 +92,39 @@ pub fn Design.bent(self, curve: Curve, parallel: Parallel, target: Int, reach: R
   values = curve.values(@map)
   pull = target - curve.at(@map, parallel)
   rooms = List.filled_by(values.size, index => {
-    F64(
-      max(
-        if pull > 0 { curve.most - values[index] } else { values[index] - @least(curve, index) },
-        0,
-      )
-    )
+    room = if pull > 0 { curve.most - values[index] } else { values[index] - @least(curve, index) }
+    F64(max(room, 0))
   })
 
   held_room = rooms[min(parallel, rooms.size - 1)]
   if pull == 0 or held_room == 0.0 { return self }
 
   distance = min(F64(pull.abs()), held_room)
-  @with_curve(curve, List.filled_by(values.size, index => {
-    // A value that's close to its limit moves less, so the curve eases up to it with no corner.
-    ease = 2.0 * rooms[index] / (rooms[index] + held_room)
-    share = influence(curve.latitude_of(index), F64(parallel), reach) * ease
-    move = min(distance * share, rooms[index]).round().to_int_clamped()
+  bent_values = List.filled_by(values.size, index => {
+    full_move = distance * influence(curve.latitude_of(index), parallel, reach)
+    move = eased(full_move, rooms[index], held_room)
     values[index] + if pull > 0 { move } else { -move }
-  }))
+  })
+
+  @with_curve(curve, bent_values)
 }
 
-// A pull in the north has a twin in the south. Adding the two keeps the equator free of a kink.
-fn influence(latitude: F64, held: F64, reach: Reach) -> F64 {
-  (bell(latitude - held, reach) + bell(latitude + held, reach)) / (1.0 + bell(2.0 * held, reach))
+// A value with less room than the one that's held moves less, so that the curve eases up to its
+// limit with no corner.
+fn eased(move: F64, room: F64, held_room: F64) -> Int {
+  min(move * 2.0 * room / (room + held_room), room).round().to_int_clamped()
+}
+
+// What share of a pull on the parallel `held` is felt at this latitude.
+fn influence(latitude: F64, held: Parallel, reach: Reach) -> F64 {
+  // A pole is the curve's loose end. A bell there would give the map a lip, like a jar's.
+  if held == 90 {
+    return max(1.0 - (90.0 - latitude) / reach.degrees, 0.0).powi(3)
+  }
+
+  // A pull in the north has a twin in the south. Adding the two keeps the equator free of a kink.
+  twins = bell(latitude - F64(held), reach) + bell(latitude + F64(held), reach)
+  twins / (1.0 + bell(2.0 * F64(held), reach))
 }
 
 fn bell(offset: F64, reach: Reach) -> F64 {

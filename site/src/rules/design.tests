@@ -21,6 +21,16 @@ test "a pull fades out at the edge of its reach" {
   expect 600_000 < bent.map.lengths[40] < bent.map.lengths[35] < one
 }
 
+test "opening a pointed pole into a line leaves the outline bulging outward" {
+  map = start(:mollweide, is_locked: true).bent(:length, 90, 300_000, :medium).map
+  slopes = List.filled_by(18, step => {
+    F64(map.lengths[5 * step + 5] - map.lengths[5 * step])
+      / F64(map.height_at(500 * step + 500) - map.height_at(500 * step))
+  })
+
+  for step in 1..18 { expect slopes[step] < slopes[step - 1] }
+}
+
 test "a pull that goes nowhere changes nothing" {
   design = start(:mollweide, is_locked: true)
   expect design.bent(:spacing, 45, Curve.spacing.at(design.map, 45), :wide) == design

@@ -76,6 +76,9 @@ pub fn lengths_follow(map: Projection) -> Projection {
   middles = List.filled_by(90, band => length_for(map, band))
   var lengths =
     List.filled_by(90, parallel => (middles[max(parallel - 1, 0)] + middles[parallel]) / 2)
+
+  // The last band gets just what it calls for, without the pole's length going below zero.
+  lengths[89] = min(lengths[89], 2 * middles[89])
   lengths.push(2 * middles[89] - lengths[89])
   spacings_follow(Projection(lengths, map.spacings))
 }
