@@ -2,7 +2,7 @@
 //
 // It's a table, as Robinson's was. Each whole degree of latitude has a length and a height, and
 // whatever lies between two of them is placed in proportion.
-import ./globe { Band, Latitude, Parallel, Place, degree, one, pole, true_length }
+import ./globe { Band, Latitude, Parallel, Place, degree, half_turn, one, pole, true_length }
 
 pub const max_length = 3 * one / 2
 pub const max_spacing = 3 * one
@@ -93,6 +93,32 @@ pub fn Projection.locate(self, place: Place) -> Point { @point(place.latitude, p
 // A longitude past 180° gives a point beyond the map's edge.
 pub fn Projection.point(self, latitude: Latitude, longitude: Int) -> Point {
   Point { x: @width_at(latitude) * longitude, y: @height_at(latitude) }
+}
+
+// The place that's drawn at this point. For a point off the map, it's one on the edge beside it.
+pub fn Projection.place_near(self, point: Point) -> Place {
+  latitude = @latitude_near(point.y)
+  longitude = (F64(point.x) / F64(max(@width_at(latitude), 1))).round()
+  Place { latitude, longitude: longitude.to_int_clamped(-half_turn, half_turn) }
+}
+
+// The place that's drawn at this point, or none if it's off the map by more than a rounding.
+pub fn Projection.place_at(self, point: Point) -> Place? {
+  place = @place_near(point)
+  found = @locate(place)
+  if max((found.x - point.x).abs(), (found.y - point.y).abs()) > units_per_degree / 4 {
+    return none
+  }
+
+  place
+}
+
+fn Projection.latitude_near(self, y: Int) -> Latitude {
+  band = @heights[1..90].partition_point(height => height * degree * degree <= y.abs())
+  rise = y.abs() - @height_at(band * degree)
+  step = @spacings[band] * degree
+  from_equator = min(band * degree + (rise + step / 2) / step, pole)
+  if y < 0 { -from_equator } else { from_equator }
 }
 
 // Whatever is further north on the globe is higher on the map.

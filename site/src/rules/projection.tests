@@ -1,4 +1,4 @@
-import ./globe { half_turn }
+import ./standards { Standard }
 
 fn square_grid() -> Projection { Projection(List.filled(91, one), List.filled(90, one)) }
 
@@ -22,4 +22,18 @@ test "spacings of zero or less still leave the parallels in order" {
   map = Projection(List.filled(91, 0), List.filled(90, spacing))
   for latitude in -pole..pole { expect map.height_at(latitude) < map.height_at(latitude + 1) }
   expect map.width_at(pole - 1) > 0 and map.width_at(pole) == 0
+}
+
+test "a place can be found again from its point" (standard: Standard, place: Place) {
+  map = standard.projection()
+  found = map.place_at(map.locate(place)) else panic("it's on the map")
+  expect found.latitude == place.latitude
+  if map.width_at(place.latitude) > 0 { expect found == place }
+}
+
+test "a point off the map has no place, but has one nearby on the edge" {
+  outside = Point { x: 200 * units_per_degree, y: -30 * units_per_degree }
+  expect square_grid().place_at(outside) is none
+  expect square_grid().place_near(outside) == Place.at(-30, 180)
+  expect square_grid().place_at(Point { x: 0, y: 91 * units_per_degree }) is none
 }
