@@ -4,8 +4,10 @@ import site
 import widgets/shortcuts
 import widgets/tooltips
 import ./editor
+import ./travel
 import ./views/curves { Curves }
 import ./views/map_panel { MapPanel }
+import ./views/routes { RouteCards }
 import ./views/starts { Starts }
 
 const config = site.Config { base: "./" }
@@ -22,7 +24,19 @@ fn run(command: Command) {
   match command {
     :undo => editor.undo_step()
     :redo => editor.redo_step()
-    :cancel => editor.cancel_drag()
+    :cancel => {
+      editor.cancel_drag()
+      travel.put_back()
+    }
+  }
+}
+
+// A button that's let go in another window is never reported.
+task let_go_on_blur {
+  loop {
+    await Window.wait_for(["blur"])
+    editor.finish_drag()
+    travel.drop_pin()
   }
 }
 
@@ -39,6 +53,7 @@ view Page() {
       <div class="bench">
         <MapPanel/>
         <Curves/>
+        <RouteCards/>
       </div>
     </main>
     <tooltips.Tooltips/>

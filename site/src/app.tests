@@ -1,6 +1,6 @@
 import math { tau }
 import test_tabs { BrowserTab, css, open_blank_tab, open_tab, role }
-import ./helpers { chosen_start, drag_by, pull, reading }
+import ./helpers { chosen_start, drag_by, pull, reading, square_grid_tab }
 
 with test_tabs
 
@@ -13,12 +13,6 @@ test "the page opens on Robinson's projection, and can start from another" {
   // That map is twice as wide as it's tall, and 912 pixels is all the width there is.
   outline = tab.attribute(css(".map .outline"), "d") else ""
   expect outline.starts_with("M44,488L") and outline.contains("L44,32L956,32L")
-}
-
-fn square_grid_tab() -> BrowserTab {
-  tab = open_tab("/")
-  tab.click("Plate carrée")
-  tab
 }
 
 // In pixels. That stands for a length of 1.5, or a spacing of 3.

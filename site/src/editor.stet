@@ -78,11 +78,3 @@ pub fn finish_drag() {
 pub fn cancel_drag() {
   if @drag.take() is some(held) { @current = held.before }
 }
-
-// A button that's let go in another window is never reported.
-task let_go_on_blur {
-  loop {
-    await Window.wait_for(["blur"])
-    finish_drag()
-  }
-}

@@ -1,5 +1,12 @@
 // Steps and readings that the page tests share.
-import test_tabs { BrowserTab, css }
+import test_tabs { BrowserTab, css, open_tab }
+
+// On the plate carrée, a degree is 912/360 units of the drawing, whose middle is at 500, 260.
+pub fn square_grid_tab() -> BrowserTab {
+  tab = open_tab("/")
+  tab.click("Plate carrée")
+  tab
+}
 
 // The number that a handle stands for, as the page gives it.
 pub fn reading(tab: BrowserTab, handle: Str) -> Text {

@@ -12,6 +12,7 @@ pub table Shading | title: Str {
 pub var meridian: Longitude = 0
 pub var shading = Shading.plain
 pub var shows_ellipses = true
+pub var shows_routes = true
 
 // During a drag the map keeps its scale, so that a handle stays under the pointer. It only shrinks
 // if it would otherwise leave the frame.
@@ -26,3 +27,4 @@ pub live paper = Sheet {
 pub fn center_on(longitude: Int) { @meridian = globe.wrapped(longitude) }
 pub fn shade_by(choice: Shading) { @shading = choice }
 pub fn show_ellipses(is_on: Bool) { @shows_ellipses = is_on }
+pub fn show_routes(is_on: Bool) { @shows_routes = is_on }

@@ -1,4 +1,5 @@
 // Lays a projection out in the map's frame, and draws its outline, grid and lands.
+import ../rules/edge { Leg }
 import ../rules/globe { Latitude, Longitude, Place, degree, full_turn, half_turn, pole }
 import ../rules/projection { Point, Projection }
 import ../rules/world { Land }
@@ -39,6 +40,21 @@ pub fn Sheet.pixel(self, latitude: Latitude, longitude: Int) -> Pixel {
 
 pub fn Sheet.pixel_of(self, place: Place) -> Pixel {
   @pixel(place.latitude, place.seen_from(@meridian).longitude)
+}
+
+// The inverse of `pixel`, as far as a point of the projection.
+pub fn Sheet.point_at(self, pixel: Pixel) -> Point {
+  Point {
+    x: projection.from_radii((pixel.x - width / 2.0) / @scale),
+    y: projection.from_radii((height / 2.0 - pixel.y) / @scale),
+  }
+}
+
+// Each leg is a stroke of its own, so nothing joins the two sides of a split.
+pub fn Sheet.strokes(self, legs: [Leg]) -> Text {
+  legs
+    .map(leg => paths.line([leg.from, leg.to].map(end => @pixel(end.latitude, end.longitude))))
+    .join("")
 }
 
 // A meridian from south to north, with a corner at each row of the projection's table.

@@ -1,11 +1,35 @@
 // The map itself.
 import math { pi }
+import ../drawing/paths { Pixel }
 import ../drawing/sheet
 import ../editor
+import ../rules/globe { degree }
+import ../rules/projection { Point }
 import ../rules/world
+import ../travel { Pin }
 import ../viewer
 import ./distortion { Ellipses, Shading }
 import ./map_grips { MapGrips, Ruler }
+import ./routes { Pins, RouteLines }
+
+fn point_under(event: PointerEvent) -> Point {
+  zoom = sheet.width / event.width
+  viewer.paper.point_at(Pixel { x: event.x * zoom, y: event.y * zoom })
+}
+
+fn follow_pointer(event: PointerEvent) {
+  if travel.carried_by(event) is some(pin) { carry(pin, event) } else { pull(event) }
+}
+
+// A pin stops just inside the edge, since one that was right on it might jump to the other side.
+fn carry(pin: Pin, event: PointerEvent) {
+  place = viewer.paper.map.place_near(point_under(event))
+  travel.put(
+    pin,
+    place.latitude,
+    place.longitude.clamp(-179 * degree, 179 * degree) + viewer.meridian,
+  )
+}
 
 // A length of 1 puts a parallel's end π radii from the middle.
 fn pull(event: PointerEvent) {
@@ -16,7 +40,7 @@ fn pull(event: PointerEvent) {
 pub view WorldMap() {
   live outline = viewer.paper.outline()
 
-  <div class="map" on.pointermove={pull(event)}>
+  <div class="map" on.pointermove={follow_pointer(event)}>
     <svg
       viewBox="0 0 {sheet.width} {sheet.height}"
       role="img"
@@ -38,8 +62,10 @@ pub view WorldMap() {
         at = viewer.paper.pixel_of(land.middle)
         <text class="land-name" transform="translate({at.text()})">{land.name}</text>
       }
+      if viewer.shows_routes { <RouteLines/> }
       <Ruler/>
     </svg>
     <MapGrips/>
+    if viewer.shows_routes { <Pins/> }
   </div>
 }

@@ -42,6 +42,10 @@ view MapOptions() {
       />
       "Ellipses"
     </label>
+    <label>
+      <input type="checkbox" checked={viewer.shows_routes} on.change={viewer.show_routes(checked)}/>
+      "Routes"
+    </label>
     <label class="meridian">
       <span class="eyebrow">"Center"</span>
       <input

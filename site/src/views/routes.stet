@@ -1,0 +1,128 @@
+// The routes: their lines and pins on the map, and a card of figures for each.
+import ../drawing/paths
+import ../drawing/sheet
+import ../editor
+import ../rules/edge
+import ../rules/globe { degree }
+import ../rules/routes { Route }
+import ../travel { Pin, Trip }
+import ../viewer
+
+pub view RouteLines() {
+  live chosen = travel.route_of(travel.chosen)
+
+  <path
+    class="straight"
+    d={paths.line([viewer.paper.pixel_of(@chosen.from), viewer.paper.pixel_of(@chosen.to)])}
+  />
+  for trip in Trip.all { <RouteLine trip={trip}/> }
+}
+
+view RouteLine(trip: Trip) {
+  live legs = travel.route_of(trip).legs(viewer.meridian)
+
+  <path
+    class="route route-{trip.name}"
+    class.chosen={travel.chosen == trip}
+    d={viewer.paper.strokes(@legs)}
+  />
+}
+
+pub view Pins() {
+  for trip in Trip.all {
+    for pin in [trip.from, trip.to] { <PinButton trip={trip} pin={pin}/> }
+  }
+}
+
+view PinButton(trip: Trip, pin: Pin) {
+  live at = viewer.paper.pixel_of(travel.place_of(pin))
+
+  <button
+    class="plain pin pin-{pin.name}"
+    class.chosen={travel.chosen == trip}
+    style.left="{100.0 * @at.x / sheet.width}%"
+    style.top="{100.0 * @at.y / sheet.height}%"
+    aria-label="Pin {pin.letter()}, at {travel.place_of(pin).text()}"
+    on.focus={travel.choose(trip)}
+    on.pointerdown={
+      travel.choose(trip)
+      travel.pick_up(pin, event)
+    }
+    on.pointermove={}
+    on.pointerup={if travel.carried_by(event) is not none { travel.drop_pin() }}
+    on.pointercancel={if travel.carried_by(event) is not none { travel.put_back() }}
+    on.keydown={press(pin, event)}
+  >
+    {pin.letter()}
+  </button>
+}
+
+fn press(pin: Pin, event: KeyEvent) {
+  if event.ctrl or event.meta or event.alt { return }
+  step = if event.shift { 10 * degree } else { degree }
+  (north, east) = match event.key {
+    "ArrowUp" => (step, 0)
+    "ArrowDown" => (-step, 0)
+    "ArrowRight" => (0, step)
+    "ArrowLeft" => (0, -step)
+    else => return
+  }
+
+  event.prevent_default()
+  place = travel.place_of(pin)
+  travel.put(pin, place.latitude + north, place.longitude + east)
+}
+
+pub view RouteCards() {
+  <section class="cards" aria-label="Routes">
+    for trip in Trip.all { <RouteCard trip={trip}/> }
+  </section>
+}
+
+view RouteCard(trip: Trip) {
+  live route = travel.route_of(trip)
+  live remark = remark_on(@route)
+
+  <button
+    class="plain panel card-{trip.name}"
+    aria-pressed={travel.chosen == trip}
+    data-tip="Both are real distances on a globe the size of the Earth. Drag the pins to move the route."
+    on.click={show(trip)}
+  >
+    <span class="heading">
+      <strong>"{trip.from.letter()} to {trip.to.letter()}"</strong>
+      <small class="remark">{@remark}</small>
+    </span>
+    <span class="figure">
+      <i></i>"Shortest route" <b class="shortest">{km_text(@route.km())}</b>
+    </span>
+    <span class="figure">
+      <i class="dashed"></i>"Via straight line" <b class="detour">{straight_text(@route)}</b>
+    </span>
+  </button>
+}
+
+fn show(trip: Trip) {
+  travel.choose(trip)
+  viewer.show_routes(true)
+}
+
+fn remark_on(route: Route) -> Text {
+  is_split = edge.is_split(route.legs(viewer.meridian))
+  if route.is_antipodal() {
+    "One of many equally short"
+  } else if is_split {
+    "Split at the map's edge"
+  } else {
+    ""
+  }
+}
+
+fn straight_text(route: Route) -> Text {
+  km_text(route.straight_km(editor.current.map, viewer.meridian) else return "leaves the map")
+}
+
+// A straight line is measured in small steps, so its last digit wouldn't mean anything.
+fn km_text(km: F64) -> Text {
+  "{((km / 10.0).round().to_int_clamped() * 10).with_commas()} km"
+}
