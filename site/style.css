@@ -28,10 +28,12 @@ html, body { background: var(--paper); }
 .actions { display: flex; gap: 0.25rem; }
 
 .panel { min-width: 0; padding: 0.85rem 1rem; border: 1px solid var(--rule); border-radius: 0.75rem; background: var(--panel); }
+:where(.panel) h2 { margin: 0; color: var(--ink); font-size: 1.25rem; }
 .eyebrow { color: var(--muted-foreground); font: 600 0.72rem var(--font-sans); letter-spacing: 0.07em; text-transform: uppercase; }
 
 .bench { display: grid; grid-template-columns: minmax(0, 1fr) clamp(21rem, 30%, 27rem); gap: 0.75rem; }
 
+.figures { display: grid; gap: 0.75rem; }
 .cards { display: grid; grid-template-columns: repeat(3, minmax(0, 1fr)); gap: 0.75rem; }
 
 .length { --tint: var(--length-tint); }

@@ -5,9 +5,11 @@ import widgets/shortcuts
 import widgets/tooltips
 import ./editor
 import ./travel
+import ./views/compare { Comparison }
 import ./views/curves { Curves }
 import ./views/map_panel { MapPanel }
 import ./views/routes { RouteCards }
+import ./views/score_cards { ScoreCards }
 import ./views/starts { Starts }
 
 const config = site.Config { base: "./" }
@@ -53,8 +55,12 @@ view Page() {
       <div class="bench">
         <MapPanel/>
         <Curves/>
-        <RouteCards/>
+        <div class="figures">
+          <ScoreCards/>
+          <RouteCards/>
+        </div>
       </div>
+      <Comparison/>
     </main>
     <tooltips.Tooltips/>
   </div>

@@ -1,5 +1,5 @@
 import math { tau }
-import test_tabs { BrowserTab, css, open_blank_tab, open_tab, role }
+import test_tabs { BrowserTab, css, open_blank_tab, open_tab }
 import ./helpers { chosen_start, drag_by, pull, reading, square_grid_tab }
 
 with test_tabs
@@ -187,10 +187,10 @@ test "the ellipses follow the projection, and can be hidden" {
 
 test "area shading clears once area is locked, and angle shading has its own key" {
   tab = square_grid_tab()
-  tab.click(role(:button, "Area"))
+  tab.click(css(".options button", text: "Area"))
   expect tab.attribute(css(".shade.area-huge"), "d") != "" and tab.is_visible("over ×2")
   tab.click("Lock equal area")
   expect tab.attribute(css(".shade.area-huge"), "d") == ""
-  tab.click(role(:button, "Angle"))
+  tab.click(css(".options button", text: "Angle"))
   expect tab.count(css(".shade.angle")) == 4 and tab.is_visible("over 60°")
 }

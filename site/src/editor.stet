@@ -3,6 +3,7 @@ import extra/undo
 import ./drawing/paths { Pixel }
 import ./rules/design { Design, Reach }
 import ./rules/handles { Handle }
+import ./rules/scores
 import ./rules/standards { Standard }
 
 // Each move bends `before` afresh, so bringing the pointer back brings the design back.
@@ -14,6 +15,7 @@ pub var drag: Drag? = none
 var history = undo.History<Design>.new(max_steps: 200)
 
 pub live standard = standards.matching(@current.map)
+pub live score = scores.score(@current.map)
 pub live can_undo = @history.can_undo()
 pub live can_redo = @history.can_redo()
 

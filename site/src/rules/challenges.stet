@@ -1,0 +1,23 @@
+// Things to aim for. No standard projection meets any of them.
+import ./equal_area
+import ./projection { Projection }
+import ./scores { Measure, Scores }
+import ./standards { Standard }
+
+pub table Challenge | title: Str          | goal: Str {
+  fair              | "Fair and shapely"  | "Earn the equal-area label with less angle error than Equal Earth."
+  compromise        | "Outdo Robinson"    | "Beat him on area and on angle at once."
+  ruler             | "A map for a ruler" | "Bring the distance error under 22%."
+}
+
+pub fn Challenge.is_met(self, map: Projection, mine: Scores) -> Bool {
+  match self {
+    :fair => equal_area.is_equal_area(map) and beats(mine, :equal_earth, :angle)
+    :compromise => beats(mine, :robinson, :area) and beats(mine, :robinson, :angle)
+    :ruler => mine.of(:distance) < 22.0
+  }
+}
+
+fn beats(mine: Scores, standard: Standard, measure: Measure) -> Bool {
+  mine.of(measure) < scores.of_standard(standard).of(measure)
+}

@@ -1,0 +1,30 @@
+.comparison { display: grid; grid-template-columns: minmax(0, 1.1fr) minmax(0, 1.2fr) minmax(0, 0.8fr); gap: 1.25rem 2rem; }
+.comparison > div { display: flex; flex-direction: column; gap: 0.6rem; }
+@media (width < 70rem) { .comparison { grid-template-columns: repeat(auto-fit, minmax(min(21rem, 100%), 1fr)); } }
+
+figure { display: flex; flex: 1; flex-direction: column; margin: 0; color: var(--muted-foreground); font-size: 0.75rem; }
+figcaption { font-size: inherit; text-align: center; }
+.chart { position: relative; flex: 1; min-height: 16rem; margin: 0.5rem 1rem 1.5rem 2.2rem; border: solid var(--muted-foreground); border-width: 0 0 1px 1px; background: radial-gradient(at 0 100%, color-mix(in srgb, var(--good) 22%, transparent), transparent 55%); }
+.chart span { position: absolute; white-space: nowrap; }
+.across { top: calc(100% + 0.25rem); translate: -50%; }
+.up { right: calc(100% + 0.6rem); translate: 0 50%; }
+.ideal { bottom: 0.2rem; left: 0.4rem; color: var(--good); font-style: italic; }
+
+.dot { width: 0.6rem; height: 0.6rem; translate: -50% 50%; border: 1.5px solid var(--ink); border-radius: 50%; background: var(--panel); color: var(--ink); }
+.dot span { top: 50%; left: 0.8rem; translate: 0 -50%; }
+.mine { width: 0.9rem; height: 0.9rem; border-color: var(--panel); background: var(--ellipse); color: var(--ellipse); font-weight: 700; }
+
+/* These labels would otherwise collide, or run off the chart. */
+.dot-gall_peters span { margin-top: -0.35rem; }
+.dot-mollweide span { margin-top: 0.3rem; }
+.dot-mercator span { left: auto; right: 0.8rem; margin-top: -0.2rem; }
+.mine span { top: 1.25rem; left: 0.5rem; }
+
+.ranking :global(tr):has(.own-row) { --row-background: color-mix(in srgb, var(--ellipse) 12%, var(--panel)); font-weight: 700; }
+
+.challenges { display: grid; flex: 1; gap: 0.5rem; margin: 0; padding: 0; list-style: none; }
+li { display: flex; align-items: center; gap: 0.7rem; margin: 0; padding: 0.6rem 0.8rem; border-radius: 0.5rem; background: var(--paper); transition: background 200ms; }
+li :global(svg) { flex: none; width: 1.4rem; height: 1.4rem; color: var(--muted-foreground); }
+li p { margin: 0; color: var(--muted-foreground); font-size: 0.85rem; }
+.met { background: color-mix(in srgb, var(--good) 15%, var(--panel)); }
+.met :global(svg), .met strong { color: var(--good); }

@@ -1,0 +1,46 @@
+// A card for each score, with a scale that shows where the standard projections fall.
+import ../editor
+import ../rules/scores { Measure, Scores }
+import ../rules/standards { Standard }
+
+pub view ScoreCards() {
+  <section class="cards" aria-label="Scores">
+    for measure in Measure.all { <ScoreCard measure={measure}/> }
+  </section>
+}
+
+view ScoreCard(measure: Measure) {
+  <div class="panel score score-{measure.name}">
+    <h2 class="eyebrow" tabindex="0" data-tip="{measure.about}, on average over the globe">
+      "{measure.title} error"
+    </h2>
+    <p>
+      <strong>{editor.score.text(measure)}</strong>
+      <small>
+        "beats {editor.score.standards_beaten(measure)} of {Standard.all.size} standards"
+      </small>
+    </p>
+    <div class="scale" aria-hidden="true">
+      for standard in Standard.all {
+        other = scores.of_standard(standard)
+        <i
+          style.left="{along_scale(other, measure)}%"
+          data-tip="{standard.title}: {other.text(measure)}"
+        ></i>
+      }
+      <b style.left="{along_scale(editor.score, measure)}%"></b>
+    </div>
+  </div>
+}
+
+// How far along its scale a score is, as a percentage. One that's off the scale stays at the end.
+// Mercator's area error dwarfs the rest, so that scale goes by the square root.
+pub fn along_scale(score: Scores, measure: Measure) -> F64 {
+  share = match measure {
+    :area => (score.area / 200.0).sqrt()
+    :angle => score.angle / 45.0
+    :distance => score.distance / 60.0
+  }
+
+  (100.0 * min(share, 1.0)).round_to(1)
+}
