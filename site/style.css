@@ -33,7 +33,7 @@ html, body { background: var(--paper); }
 
 .bench { display: grid; grid-template-columns: minmax(0, 1fr) clamp(21rem, 30%, 27rem); gap: 0.75rem; }
 
-.figures { display: grid; gap: 0.75rem; }
+.bench-column { display: grid; grid-template: 1fr auto / minmax(0, 1fr); gap: 0.75rem; }
 .cards { display: grid; grid-template-columns: repeat(3, minmax(0, 1fr)); gap: 0.75rem; }
 
 .length { --tint: var(--length-tint); }

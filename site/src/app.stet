@@ -8,6 +8,7 @@ import ./travel
 import ./views/compare { Comparison }
 import ./views/curves { Curves }
 import ./views/map_panel { MapPanel }
+import ./views/probe { Probe }
 import ./views/routes { RouteCards }
 import ./views/score_cards { ScoreCards }
 import ./views/starts { Starts }
@@ -53,13 +54,10 @@ view Page() {
     <main>
       <Starts/>
       <div class="bench">
-        <MapPanel/>
-        <Curves/>
-        <div class="figures">
-          <ScoreCards/>
-          <RouteCards/>
-        </div>
+        <div class="bench-column"><MapPanel/><ScoreCards/></div>
+        <div class="bench-column"><Curves/><Probe/></div>
       </div>
+      <RouteCards/>
       <Comparison/>
     </main>
     <tooltips.Tooltips/>

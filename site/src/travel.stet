@@ -1,5 +1,5 @@
 // The routes on the map, and the pin that's being moved.
-import ./rules/globe { Place, degree }
+import ./rules/globe { Place }
 import ./rules/routes { Route }
 
 // A route runs between two pins that are next to each other here.
@@ -29,16 +29,9 @@ pub fn route_of(trip: Trip) -> Route { Route { from: place_of(trip.from), to: pl
 
 pub fn choose(trip: Trip) { @chosen = trip }
 
-// Pins keep to whole degrees, so that their labels are exact. They stay off the poles, which have
-// no longitude.
 pub fn put(pin: Pin, latitude: Int, longitude: Int) {
-  @places[Int(pin)] = Place {
-    latitude: whole_degrees(latitude).clamp(-89, 89) * degree,
-    longitude: globe.wrapped(whole_degrees(longitude) * degree),
-  }
+  @places[Int(pin)] = Place.snapped(latitude, longitude)
 }
-
-fn whole_degrees(angle: Int) -> Int { (angle + degree / 2).floor_div(degree) }
 
 pub fn pick_up(pin: Pin, event: PointerEvent) {
   if event.button != 0 or (@carry is some(held) and held.pointer != event.id) { return }

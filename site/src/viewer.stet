@@ -1,7 +1,7 @@
 // How the design is being looked at. None of this changes the projection, or is undone.
 import ./drawing/sheet { Sheet }
 import ./editor
-import ./rules/globe { Longitude }
+import ./rules/globe { Longitude, Place, degree }
 
 pub table Shading | title: Str {
   plain           | "None"
@@ -13,6 +13,10 @@ pub var meridian: Longitude = 0
 pub var shading = Shading.plain
 pub var shows_ellipses = true
 pub var shows_routes = true
+
+// The probe is on whole degrees, but its aim isn't, so that slow drags of the globe still add up.
+var aim = Place.at(45, 15)
+pub live probe = Place.snapped(@aim.latitude, @aim.longitude)
 
 // During a drag the map keeps its scale, so that a handle stays under the pointer. It only shrinks
 // if it would otherwise leave the frame.
@@ -28,3 +32,11 @@ pub fn center_on(longitude: Int) { @meridian = globe.wrapped(longitude) }
 pub fn shade_by(choice: Shading) { @shading = choice }
 pub fn show_ellipses(is_on: Bool) { @shows_ellipses = is_on }
 pub fn show_routes(is_on: Bool) { @shows_routes = is_on }
+pub fn point_at(place: Place) { @aim = place }
+
+pub fn move_probe(north: Int, east: Int) {
+  @aim = Place {
+    latitude: (@aim.latitude + north).clamp(-89 * degree, 89 * degree),
+    longitude: globe.wrapped(@aim.longitude + east),
+  }
+}

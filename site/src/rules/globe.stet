@@ -35,6 +35,17 @@ pub fn wrapped(longitude: Int) -> Longitude {
   (longitude + half_turn).floor_mod(full_turn) - half_turn
 }
 
+// The nearest place that's on whole degrees, so that its label is exact. It's never a pole, which
+// has no longitude.
+pub fn Place.snapped(latitude: Int, longitude: Int) -> Place {
+  Place {
+    latitude: whole_degrees(latitude).clamp(-89, 89) * degree,
+    longitude: wrapped(whole_degrees(longitude) * degree),
+  }
+}
+
+fn whole_degrees(angle: Int) -> Int { (angle + degree / 2).floor_div(degree) }
+
 // The same place, with its longitude counted from `meridian`.
 pub fn Place.seen_from(self, meridian: Int) -> Place {
   Place { latitude: @latitude, longitude: wrapped(@longitude - meridian) }

@@ -2,6 +2,7 @@
 // moves, since only that knows its own scale.
 import ../editor
 import ../rules/handles { Handle }
+import ./arrows
 
 // `left` and `top` are percentages of the nearest positioned element.
 pub view Grip(handle: Handle, label: Str, left: F64, top: F64) {
@@ -32,14 +33,6 @@ pub view Grip(handle: Handle, label: Str, left: F64, top: F64) {
 }
 
 fn press(handle: Handle, event: KeyEvent) {
-  if event.ctrl or event.meta or event.alt { return }
-  step = if event.shift { 0.1 } else { 0.01 }
-  offset = match event.key {
-    "ArrowRight" | "ArrowUp" => step
-    "ArrowLeft" | "ArrowDown" => -step
-    else => return
-  }
-
-  event.prevent_default()
-  editor.nudge(handle, offset)
+  (up, right) = arrows.step(event) else return
+  editor.nudge(handle, F64(up + right) / 100.0)
 }

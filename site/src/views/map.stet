@@ -10,6 +10,7 @@ import ../travel { Pin }
 import ../viewer
 import ./distortion { Ellipses, Shading }
 import ./map_grips { MapGrips, Ruler }
+import ./probe { ProbeEllipse }
 import ./routes { Pins, RouteLines }
 
 fn point_under(event: PointerEvent) -> Point {
@@ -18,7 +19,13 @@ fn point_under(event: PointerEvent) -> Point {
 }
 
 fn follow_pointer(event: PointerEvent) {
-  if travel.carried_by(event) is some(pin) { carry(pin, event) } else { pull(event) }
+  if travel.carried_by(event) is some(pin) { carry(pin, event) }
+  if editor.drag is none { aim_probe(event) } else { pull(event) }
+}
+
+fn aim_probe(event: PointerEvent) {
+  place = viewer.paper.map.place_at(point_under(event)) else return
+  viewer.point_at(place.seen_from(-viewer.meridian))
 }
 
 // A pin stops just inside the edge, since one that was right on it might jump to the other side.
@@ -45,6 +52,7 @@ pub view WorldMap() {
       viewBox="0 0 {sheet.width} {sheet.height}"
       role="img"
       aria-label="The world on your projection"
+      on.click={aim_probe(event)}
     >
       <clipPath id="map-edge"><path d={@outline}/></clipPath>
       <path class="sea" d={@outline}/>
@@ -56,6 +64,7 @@ pub view WorldMap() {
         <path class="grid" d={viewer.paper.grid()}/>
         <path class="equator" d={viewer.paper.parallel(0)}/>
         if viewer.shows_ellipses { <Ellipses/> }
+        <ProbeEllipse/>
       </g>
       <path class="outline" d={@outline}/>
       for land in world.lands.filter(it => not it.name.is_empty()) key land.name {

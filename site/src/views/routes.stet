@@ -7,6 +7,7 @@ import ../rules/globe { degree }
 import ../rules/routes { Route }
 import ../travel { Pin, Trip }
 import ../viewer
+import ./arrows
 
 pub view RouteLines() {
   live chosen = travel.route_of(travel.chosen)
@@ -58,19 +59,9 @@ view PinButton(trip: Trip, pin: Pin) {
 }
 
 fn press(pin: Pin, event: KeyEvent) {
-  if event.ctrl or event.meta or event.alt { return }
-  step = if event.shift { 10 * degree } else { degree }
-  (north, east) = match event.key {
-    "ArrowUp" => (step, 0)
-    "ArrowDown" => (-step, 0)
-    "ArrowRight" => (0, step)
-    "ArrowLeft" => (0, -step)
-    else => return
-  }
-
-  event.prevent_default()
+  (north, east) = arrows.step(event) else return
   place = travel.place_of(pin)
-  travel.put(pin, place.latitude + north, place.longitude + east)
+  travel.put(pin, place.latitude + north * degree, place.longitude + east * degree)
 }
 
 pub view RouteCards() {
