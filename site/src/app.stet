@@ -7,6 +7,7 @@ import ./editor
 import ./travel
 import ./views/compare { Comparison }
 import ./views/curves { Curves }
+import ./views/export { ExportDialog }
 import ./views/map_panel { MapPanel }
 import ./views/probe { Probe }
 import ./views/routes { RouteCards }
@@ -65,6 +66,8 @@ view Page() {
 }
 
 view Masthead() {
+  var is_exporting = false
+
   <header class="masthead">
     <hgroup>
       <h1>"Bend a World Map"</h1>
@@ -89,6 +92,10 @@ view Masthead() {
       >
         <Icon name={icons.redo_2}/>
       </button>
+      <button class="primary" on.click={@is_exporting = true}>
+        <Icon name={icons.table}/>"Export table"
+      </button>
     </div>
   </header>
+  if @is_exporting { <ExportDialog on.close={@is_exporting = false}/> }
 }

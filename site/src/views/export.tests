@@ -1,0 +1,31 @@
+import test_tabs { css }
+import ../helpers { square_grid_tab }
+
+with test_tabs
+
+test "the download has the design as it's been bent, and matches what the dialog shows" {
+  tab = square_grid_tab()
+  tab.press_in("Length at 0°", "shift+left")
+  tab.click("Export table")
+  expect tab.texts(css(".preview td"))[..6]
+    == ["0", "0.90000", "1.000", "2.82743", "0.00000", "0.900"]
+
+  tab.click("Download CSV")
+  [file] = tab.downloads() else panic("there should be one download")
+  lines = file.text().lines()
+  expect file.name == "projection-parallels-5.csv" and lines.size == 20
+  expect lines[0] == "latitude,length,spacing,x_at_edge,y,area_scale"
+  expect lines[1] == "0,0.90000,1.000,2.82743,0.00000,0.900"
+  expect lines[13] == "60,1.00000,1.000,3.14159,1.04720,2.000"
+}
+
+test "the grid's points can be exported instead, and the dialog closes" {
+  tab = square_grid_tab()
+  tab.click("Export table")
+  tab.type("Rows", "Grid points, every 15°")
+  expect tab.texts(css(".preview td"))[..4] == ["90", "-180", "-3.14159", "1.57080"]
+  tab.click("Download CSV")
+  expect tab.downloads()[0].text().contains("\r\n-45,90,1.57080,-0.78540,1.000,1.414,1.414,19.75")
+  tab.press("escape")
+  expect not tab.is_visible("Download CSV")
+}
