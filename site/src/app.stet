@@ -2,8 +2,10 @@
 import icons { Icon }
 import site
 import widgets/shortcuts
+import widgets/toasts
 import widgets/tooltips
 import ./editor
+import ./sharing
 import ./travel
 import ./views/compare { Comparison }
 import ./views/curves { Curves }
@@ -61,6 +63,7 @@ view Page() {
       <RouteCards/>
       <Comparison/>
     </main>
+    <toasts.ToastList/>
     <tooltips.Tooltips/>
   </div>
 }
@@ -91,6 +94,9 @@ view Masthead() {
         on.click={run(:redo)}
       >
         <Icon name={icons.redo_2}/>
+      </button>
+      <button class="ghost" on.click={sharing.copy_link()}>
+        <Icon name={icons.link}/>"Copy link"
       </button>
       <button class="primary" on.click={@is_exporting = true}>
         <Icon name={icons.table}/>"Export table"

@@ -1,7 +1,9 @@
 // The design that's being edited, its history, and the drag that's under way.
+import storage
 import extra/undo
 import ./drawing/paths { Pixel }
 import ./rules/design { Design, Reach }
+import ./rules/design_code
 import ./rules/handles { Handle }
 import ./rules/scores
 import ./rules/standards { Standard }
@@ -9,7 +11,10 @@ import ./rules/standards { Standard }
 // Each move bends `before` afresh, so bringing the pointer back brings the design back.
 pub data Drag { handle: Handle, pointer: Int, origin: Pixel, before: Design }
 
-pub var current = Design(Standard.robinson.projection())
+// Each tab has its own design, and the one that changed last is what the next visit opens with.
+live saved = storage.slot<Text>("bend-a-world-map.design", "")
+
+pub var current = design_code.read(@saved.value) else Design(Standard.robinson.projection())
 pub var reach = Reach.medium
 pub var drag: Drag? = none
 var history = undo.History<Design>.new(max_steps: 200)
@@ -38,17 +43,28 @@ fn change_to(next: Design) {
 }
 
 fn keep_step(before: Design) {
-  if before != @current { @history.record(before) }
+  if before == @current { return }
+  @history.record(before)
+  save()
+}
+
+fn save() { @saved.set(design_code.write(@current)) }
+
+// Looking at someone else's design doesn't replace the saved one, until it's changed.
+pub fn open_shared(shared: Design) {
+  finish_drag()
+  if shared != @current { @history.record(@current) }
+  @current = shared
 }
 
 pub fn undo_step() {
   finish_drag()
-  @history.undo(edit @current)
+  if @history.undo(edit @current) { save() }
 }
 
 pub fn redo_step() {
   finish_drag()
-  @history.redo(edit @current)
+  if @history.redo(edit @current) { save() }
 }
 
 // Only one handle is held at a time, so a second finger does nothing.

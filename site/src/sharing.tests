@@ -1,0 +1,71 @@
+import test_tabs { BrowserTab, open_tab }
+import ./helpers { chosen_start, reading, square_grid_tab }
+
+with test_tabs
+
+// A link to Lambert's cylindrical projection, with area locked.
+fn friends_link() -> Text {
+  friend = open_tab("/", browser: "friend")
+  friend.click("Plate carrée")
+  friend.click("Lock equal area")
+  friend.click("Copy link")
+  expect friend.is_visible("Copied a link to this projection.")
+  "/#{(friend.copied() else "").cut('#').1 else ""}"
+}
+
+fn shows_lambert(tab: BrowserTab) -> Bool {
+  reading(tab, "Length at 60°") == "1.00"
+    and reading(tab, "Spacing at 60°") == "0.50"
+    and tab.is_checked("Lock equal area")
+}
+
+test "the design is still there after a reload, and so is an Undo" {
+  tab = square_grid_tab()
+  tab.click("Lock equal area")
+  tab.reload()
+  expect shows_lambert(tab)
+  tab.click("Mercator")
+  tab.click("Undo")
+  tab.reload()
+  expect shows_lambert(tab)
+}
+
+test "a link opens its design, and Undo or a reload brings one's own back" {
+  link = friends_link()
+  square_grid_tab().close()
+  tab = open_tab(link)
+  expect shows_lambert(tab)
+  if each(true, false) { tab.click("Undo") } else { tab.reload() }
+  expect chosen_start(tab) == ["Plate carrée"]
+}
+
+test "changes to a design from a link survive a reload" {
+  tab = open_tab(friends_link())
+  tab.press_in("Length at 0°", "shift+left")
+  tab.reload()
+  expect reading(tab, "Length at 0°") == "0.90"
+}
+
+test "a link that was cut short is reported, and changes nothing" {
+  link = friends_link()
+  tab = square_grid_tab()
+  tab.visit(link[..300])
+  expect tab.is_visible("That link is damaged, so it wasn't opened.")
+  expect chosen_start(tab) == ["Plate carrée"]
+}
+
+test "damaged storage gives way to Robinson's projection" {
+  tab = square_grid_tab()
+  tab.store(:local, "bend-a-world-map.design", each(`"AAAA"`, "[1, 2"))
+  tab.reload()
+  expect chosen_start(tab) == ["Robinson"]
+}
+
+test "two tabs keep their own designs, and the last change is the one that's saved" {
+  first = square_grid_tab()
+  second = open_tab("/")
+  second.click("Mollweide")
+  expect chosen_start(first) == ["Plate carrée"]
+  first.click("Lock equal area")
+  expect chosen_start(second) == ["Mollweide"] and shows_lambert(open_tab("/"))
+}
