@@ -1,6 +1,6 @@
 @import "stet/look";
 
-@palette { color: #1f5f7a; gray: warm }
+@palette { color: #1f5f7a; gray: neutral }
 
 /* The colors are those of a school atlas. Each view's own rules are in a sheet beside it. */
 :root {
@@ -23,7 +23,7 @@ html, body { background: var(--paper); }
 .page > main { display: grid; grid-template-columns: minmax(0, 1fr); gap: 0.75rem; }
 
 .masthead { display: flex; flex-wrap: wrap; align-items: center; justify-content: space-between; gap: 0.5rem 1rem; margin-block-end: 0.75rem; }
-.masthead hgroup { display: flex; flex-flow: row wrap; align-items: baseline; gap: 0.1rem 1rem; }
+.masthead hgroup { display: flex; flex: 1 1 22rem; flex-flow: row wrap; align-items: baseline; gap: 0.1rem 1rem; }
 .masthead h1 { color: var(--ink); font-size: 1.75rem; }
 .actions { display: flex; gap: 0.25rem; }
 
@@ -31,7 +31,7 @@ html, body { background: var(--paper); }
 :where(.panel) h2 { margin: 0; color: var(--ink); font-size: 1.25rem; }
 .eyebrow { color: var(--muted-foreground); font: 600 0.72rem var(--font-sans); letter-spacing: 0.07em; text-transform: uppercase; }
 
-.bench { display: grid; grid-template-columns: minmax(0, 1fr) clamp(21rem, 30%, 27rem); gap: 0.75rem; }
+.bench { display: grid; grid-template-columns: minmax(0, 1fr) clamp(23rem, 30%, 27rem); gap: 0.75rem; }
 
 .bench-column { display: grid; grid-template: 1fr auto / minmax(0, 1fr); gap: 0.75rem; }
 .cards { display: grid; grid-template-columns: repeat(3, minmax(0, 1fr)); gap: 0.75rem; }
@@ -47,3 +47,17 @@ html, body { background: var(--paper); }
 .land-3 { fill: light-dark(#e0d2e6, #655c7a); }
 .land-4 { fill: light-dark(#c4e0c6, #477062); }
 .land-5 { fill: light-dark(#fbfaf4, #6f7f8a); }
+
+/* In one column, the curves come straight after the map, so that both are in sight during a drag. */
+@media (width < 60rem) {
+  .bench { grid-template-columns: minmax(0, 1fr); }
+  .bench-column { display: contents; }
+  .bench .cards, .bench .probe { order: 1; }
+}
+
+@media (width < 44rem) {
+  .masthead h1 { font-size: 1.5rem; }
+  .panel { padding-inline: 0.7rem; }
+  .cards { grid-template-columns: minmax(0, 1fr); gap: 0.4rem; }
+  .bench .cards { grid-template-columns: repeat(3, minmax(0, 1fr)); }
+}

@@ -11,6 +11,7 @@ import ./views/compare { Comparison }
 import ./views/curves { Curves }
 import ./views/export { ExportDialog }
 import ./views/map_panel { MapPanel }
+import ./views/notes { Notes }
 import ./views/probe { Probe }
 import ./views/routes { RouteCards }
 import ./views/score_cards { ScoreCards }
@@ -63,6 +64,7 @@ view Page() {
       <RouteCards/>
       <Comparison/>
     </main>
+    <Notes/>
     <toasts.ToastList/>
     <tooltips.Tooltips/>
   </div>

@@ -194,3 +194,12 @@ test "area shading clears once area is locked, and angle shading has its own key
   tab.click(css(".options button", text: "Angle"))
   expect tab.count(css(".shade.angle")) == 4 and tab.is_visible("over 60°")
 }
+
+test "the page fits a phone" {
+  tab = open_tab("/")
+  tab.resize(360, 740)
+  expect not tab.overflows_horizontally(css("html"))
+  tab.click("Export table")
+  box = tab.bounding_box("Download CSV")
+  expect box.x + box.width <= 360.0
+}

@@ -1,6 +1,11 @@
 .comparison { display: grid; grid-template-columns: minmax(0, 1.1fr) minmax(0, 1.2fr) minmax(0, 0.8fr); gap: 1.25rem 2rem; }
 .comparison > div { display: flex; flex-direction: column; gap: 0.6rem; }
-@media (width < 70rem) { .comparison { grid-template-columns: repeat(auto-fit, minmax(min(21rem, 100%), 1fr)); } }
+
+@media (width < 70rem) {
+  .comparison { grid-template-columns: repeat(2, minmax(0, 1fr)); }
+  .comparison > :last-child { grid-column: 1 / -1; }
+}
+@media (width < 48rem) { .comparison { grid-template-columns: minmax(0, 1fr); } }
 
 figure { display: flex; flex: 1; flex-direction: column; margin: 0; color: var(--muted-foreground); font-size: 0.75rem; }
 figcaption { font-size: inherit; text-align: center; }
@@ -18,11 +23,12 @@ figcaption { font-size: inherit; text-align: center; }
 .dot-gall_peters span { margin-top: -0.35rem; }
 .dot-mollweide span { margin-top: 0.3rem; }
 .dot-mercator span { left: auto; right: 0.8rem; margin-top: -0.2rem; }
-.mine span { top: 1.25rem; left: 0.5rem; }
+.mine span { top: -0.6rem; left: 0.6rem; }
 
+.ranking { --background: var(--panel); }
 .ranking :global(tr):has(.own-row) { --row-background: color-mix(in srgb, var(--ellipse) 12%, var(--panel)); font-weight: 700; }
 
-.challenges { display: grid; flex: 1; gap: 0.5rem; margin: 0; padding: 0; list-style: none; }
+.challenges { display: grid; grid-template-columns: repeat(auto-fit, minmax(min(14rem, 100%), 1fr)); flex: 1; gap: 0.5rem; margin: 0; padding: 0; list-style: none; }
 li { display: flex; align-items: center; gap: 0.7rem; margin: 0; padding: 0.6rem 0.8rem; border-radius: 0.5rem; background: var(--paper); transition: background 200ms; }
 li :global(svg) { flex: none; width: 1.4rem; height: 1.4rem; color: var(--muted-foreground); }
 li p { margin: 0; color: var(--muted-foreground); font-size: 0.85rem; }

@@ -4,7 +4,7 @@
   display: grid;
   flex: 1;
   grid-auto-flow: column;
-  grid-template: auto minmax(13.5rem, 1fr) auto / 0.9rem 1fr 1fr;
+  grid-template: auto minmax(13.5rem, 1fr) auto / 0.9rem repeat(2, minmax(0, 1fr));
   gap: 0.7rem 1.3rem;
   padding-inline-end: 0.4rem;
 }

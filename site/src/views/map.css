@@ -15,3 +15,9 @@ path { stroke-linejoin: round; stroke-linecap: round; }
   text-anchor: middle;
   dominant-baseline: middle;
 }
+
+/* The drawing shrinks with the screen, and the handles on it would otherwise hide it. */
+@media (width < 44rem) {
+  .map { --dot-size: 0.7rem; --grip-size: 1.4rem; --pin-size: 1rem; }
+  .land-name { display: none; }
+}

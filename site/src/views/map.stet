@@ -65,12 +65,12 @@ pub view WorldMap() {
         <path class="equator" d={viewer.paper.parallel(0)}/>
         if viewer.shows_ellipses { <Ellipses/> }
         <ProbeEllipse/>
+        for land in world.lands.filter(it => not it.name.is_empty()) key land.name {
+          at = viewer.paper.pixel_of(land.middle)
+          <text class="land-name" transform="translate({at.text()})">{land.name}</text>
+        }
       </g>
       <path class="outline" d={@outline}/>
-      for land in world.lands.filter(it => not it.name.is_empty()) key land.name {
-        at = viewer.paper.pixel_of(land.middle)
-        <text class="land-name" transform="translate({at.text()})">{land.name}</text>
-      }
       if viewer.shows_routes { <RouteLines/> }
       <Ruler/>
     </svg>

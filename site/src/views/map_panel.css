@@ -1,9 +1,11 @@
 .map-panel { display: flex; flex-direction: column; justify-content: space-between; gap: 0.3rem; }
 header { display: flex; flex-wrap: wrap; align-items: center; justify-content: space-between; gap: 0 1rem; }
 
+@media (width < 44rem) { header { flex-direction: column; align-items: start; } }
+
 .options { display: flex; flex-wrap: wrap; align-items: center; gap: 0.4rem 1.25rem; }
 .options label { display: flex; align-items: center; gap: 0.5rem; }
-.meridian { flex: 1 1 12rem; max-width: 20rem; margin-inline-start: auto; }
+.meridian { flex: 1 1 11rem; max-width: 20rem; margin-inline-start: auto; }
 .meridian input { flex: 1; min-width: 0; }
 .longitude { width: 2.8rem; font-size: 0.85rem; font-variant-numeric: tabular-nums; }
 

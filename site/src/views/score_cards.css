@@ -9,3 +9,8 @@ small { color: var(--muted-foreground); font-size: 0.78rem; }
 i, b { position: absolute; top: 50%; translate: -50% -50%; border-radius: 1rem; }
 i { width: 0.55rem; height: 0.55rem; border: 1.5px solid var(--muted-foreground); background: var(--panel); }
 b { width: 0.85rem; height: 0.85rem; border: 2px solid var(--panel); background: var(--ellipse); pointer-events: none; }
+
+@media (width < 44rem) {
+  .score h2 { font-size: 0.62rem; letter-spacing: 0; }
+  strong { font-size: 1.3rem; }
+}
