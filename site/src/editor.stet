@@ -1,7 +1,9 @@
 // The design that's being edited, its history, and the drag that's under way.
 import storage
 import extra/undo
+import widgets/toasts
 import ./drawing/paths { Pixel }
+import ./rules/challenges
 import ./rules/design { Design, Reach }
 import ./rules/design_code
 import ./rules/handles { Handle }
@@ -46,6 +48,17 @@ fn keep_step(before: Design) {
   if before == @current { return }
   @history.record(before)
   save()
+  announce_challenges(before)
+}
+
+// The list of challenges is usually out of sight while the map is being bent.
+fn announce_challenges(before: Design) {
+  met_before = challenges.met_by(before.map)
+  for challenge in challenges.met_by(@current.map) {
+    if not met_before.has(challenge) {
+      toasts.show("Challenge met: {challenge.title}", kind: :success)
+    }
+  }
 }
 
 fn save() { @saved.set(design_code.write(@current)) }

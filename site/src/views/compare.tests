@@ -35,6 +35,11 @@ test "a challenge is ticked for as long as the design meets it" {
   expect tab.count(css(".met")) == 0
   tab.press_in("Length at 60°", "shift+right")
   expect tab.texts(css(".met strong")) == ["Fair and shapely"]
-  tab.click("Undo")
+
+  // It's announced once, and not again at each change that still meets it.
+  tab.press("right")
+  expect tab.count(css(".met")) == 1 and tab.count(css(".toast")) == 1
+  expect tab.is_visible("Challenge met: Fair and shapely")
+  for _ in 0..2 { tab.click("Undo") }
   expect tab.count(css(".met")) == 0
 }
