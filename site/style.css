@@ -36,6 +36,13 @@ html, body { background: var(--paper); }
 .bench-column { display: grid; grid-template: 1fr auto / minmax(0, 1fr); gap: 0.75rem; }
 .cards { display: grid; grid-template-columns: repeat(3, minmax(0, 1fr)); gap: 0.75rem; }
 
+@media (prefers-reduced-motion: no-preference) {
+  .gliding :is(.map, .plot) :is(path, circle, text, .grip, .pin) {
+    transition: 450ms ease-in-out;
+    transition-property: d, transform, left, top;
+  }
+}
+
 .length { --tint: var(--length-tint); }
 .spacing { --tint: var(--spacing-tint); }
 

@@ -57,7 +57,7 @@ view Page() {
     <Masthead/>
     <main>
       <Starts/>
-      <div class="bench">
+      <div class="bench" class.gliding={editor.glide.running}>
         <div class="bench-column"><MapPanel/><ScoreCards/></div>
         <div class="bench-column"><Curves/><Probe/></div>
       </div>

@@ -1,5 +1,5 @@
 import math { tau }
-import test_tabs { BrowserTab, css, open_blank_tab, open_tab }
+import test_tabs { BrowserTab, css, open_blank_tab, open_tab, wait }
 import ./helpers { chosen_start, drag_by, pull, reading, square_grid_tab }
 
 with test_tabs
@@ -80,6 +80,7 @@ test "a second finger doesn't disturb a drag, and a canceled touch takes it back
   tab.add_touch_screen()
   tab.visit("/")
   tab.click("Plate carrée")
+  wait(1s)
   tab.finger_down("Length at 90°", 14.0, 14.0)
   tab.finger_move("Length at 90°", 14.0 - plot_width(tab) / 3.0, 14.0)
   tab.finger_down("Spacing at 30°", 14.0, 14.0, finger: 2)
@@ -202,4 +203,18 @@ test "the page fits a phone" {
   tab.click("Export table")
   box = tab.bounding_box("Download CSV")
   expect box.x + box.width <= 360.0
+}
+
+test "the map glides to a new start, but follows a drag at once" {
+  tab = open_tab("/")
+  tab.set_reduced_motion(true)
+  tab.click("Mollweide")
+  expect tab.count(css(".gliding")) == 1
+  pull(tab, "Length at 45°", 10.0, 0.0)
+  expect tab.count(css(".gliding")) == 0
+}
+
+test "no session of random clicks and keys breaks the page" {
+  set_time_limit(120s)
+  open_tab("/").run_random_steps(60)
 }

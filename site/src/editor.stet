@@ -30,11 +30,25 @@ pub fn set_reach(choice: Reach) { @reach = choice }
 
 pub fn start_from(choice: Standard) {
   change_to(Design(choice.projection(), wants_lock: @current.is_locked))
+  glide()
 }
 
 pub fn nudge(handle: Handle, offset: F64) { change_to(handle.moved(@current, offset, @reach)) }
-pub fn set_lock(is_locked: Bool) { change_to(@current.with_lock(is_locked)) }
+
+pub fn set_lock(is_locked: Bool) {
+  change_to(@current.with_lock(is_locked))
+  glide()
+}
+
 pub fn smooth() { change_to(@current.smoothed()) }
+
+// While this runs, the styles ease the drawings into their new shapes. The design itself has
+// already changed, so nothing has to wait for it.
+pub action glide() {
+  restart if running
+
+  await sleep(500ms)
+}
 
 // A drag that's still under way ends first, or its next move would wipe this change out.
 fn change_to(next: Design) {
@@ -84,6 +98,7 @@ pub fn redo_step() {
 pub fn grab(handle: Handle, event: PointerEvent) {
   if event.button != 0 or (@drag is some(held) and held.pointer != event.id) { return }
   finish_drag()
+  glide.stop()
   origin = Pixel { x: event.client_x, y: event.client_y }
   @drag = Drag { handle, pointer: event.id, origin, before: @current }
 }

@@ -1,10 +1,11 @@
 // Steps and readings that the page tests share.
-import test_tabs { BrowserTab, css, open_tab }
+import test_tabs { BrowserTab, css, open_tab, wait }
 
 // On the plate carrée, a degree is 912/360 units of the drawing, whose middle is at 500, 260.
 pub fn square_grid_tab() -> BrowserTab {
   tab = open_tab("/")
   tab.click("Plate carrée")
+  wait(1s)  // The handles glide to their new places.
   tab
 }
 
