@@ -1,4 +1,4 @@
-import test_tabs { BrowserTab, css }
+import test_tabs { BrowserTab, css, role }
 import ./helpers { drag_by, pull, square_grid_tab }
 
 with test_tabs
@@ -71,4 +71,23 @@ test "choosing a card brings hidden routes back" {
   expect tab.count(css(".pin")) == 0 and tab.count(css(".route")) == 0
   tab.click(css(".card-third"))
   expect tab.texts(css(".pin.chosen")) == ["E", "F"]
+}
+
+test "a pin on the 180th meridian is at the same edge as its route's end" {
+  tab = square_grid_tab()
+  for _ in 0..7 { tab.press_in(css(".pin-c"), "shift+left") }
+  for _ in 0..2 { tab.press("left") }
+  expect tab.name_of(css(".pin-c")) == "Pin C, at 34°S, 180°"
+  expect (tab.attribute(css(".straight"), "d") else "").starts_with("M956,")
+  expect strokes(tab, ".route-second")[0].0 == 956.0
+}
+
+test "a pin that's hidden while it's held is let go" {
+  tab = square_grid_tab()
+  pull(tab, css(".pin-b"), 10.0 * degree_on_screen(tab), 0.0)
+  tab.press_in(role(:checkbox, "Routes"), "space")
+  tab.pointer_up()
+  tab.press("space")
+  tab.point_at(css(".map"), 300.0, 300.0)
+  expect tab.name_of(css(".pin-b")) == "Pin B, at 40°N, 94°E"
 }

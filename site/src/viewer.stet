@@ -2,6 +2,7 @@
 import ./drawing/sheet { Sheet }
 import ./editor
 import ./rules/globe { Longitude, Place, degree }
+import ./travel
 
 pub table Shading | title: Str {
   plain           | "None"
@@ -31,7 +32,13 @@ pub live paper = Sheet {
 pub fn center_on(longitude: Int) { @meridian = globe.wrapped(longitude) }
 pub fn shade_by(choice: Shading) { @shading = choice }
 pub fn show_ellipses(is_on: Bool) { @shows_ellipses = is_on }
-pub fn show_routes(is_on: Bool) { @shows_routes = is_on }
+
+// A pin that's hidden while it's held would never hear that it was let go.
+pub fn show_routes(is_on: Bool) {
+  @shows_routes = is_on
+  if not is_on { travel.drop_pin() }
+}
+
 pub fn point_at(place: Place) { @aim = place }
 
 pub fn move_probe(north: Int, east: Int) {

@@ -35,12 +35,18 @@ pub fn wrapped(longitude: Int) -> Longitude {
   (longitude + half_turn).floor_mod(full_turn) - half_turn
 }
 
+// The 180th meridian has two names, which are drawn at opposite edges. This always gives the
+// eastern.
+pub fn standard_longitude(longitude: Int) -> Longitude {
+  if wrapped(longitude) == -half_turn { half_turn } else { wrapped(longitude) }
+}
+
 // The nearest place that's on whole degrees, so that its label is exact. It's never a pole, which
 // has no longitude.
 pub fn Place.snapped(latitude: Int, longitude: Int) -> Place {
   Place {
     latitude: whole_degrees(latitude).clamp(-89, 89) * degree,
-    longitude: wrapped(whole_degrees(longitude) * degree),
+    longitude: standard_longitude(whole_degrees(longitude) * degree),
   }
 }
 

@@ -1,5 +1,5 @@
 // Geometry on the globe, done with vectors from its center.
-import ./globe { Place, half_turn }
+import ./globe { Place }
 
 // z points to the north pole, and x to where the prime meridian meets the equator.
 pub data Vector { x: F64 = 0.0, y: F64 = 0.0, z: F64 = 0.0 }
@@ -34,10 +34,9 @@ pub fn north_of(place: Place) -> Vector {
 
 // The 180th meridian always comes out as east, so a line along it doesn't hop between the edges.
 pub fn Vector.place(self) -> Place {
-  longitude = globe.from_degrees(@y.atan2(@x).to_degrees())
   Place {
     latitude: globe.from_degrees(@z.atan2(@x.hypot(@y)).to_degrees()),
-    longitude: if longitude == -half_turn { half_turn } else { longitude },
+    longitude: globe.standard_longitude(globe.from_degrees(@y.atan2(@x).to_degrees())),
   }
 }
 
