@@ -17,6 +17,7 @@ fn strokes(tab: BrowserTab, route: Str) -> List<(F64, F64)> {
 test "each card gives the distances that the spherical law of cosines does" {
   tab = square_grid_tab()
   expect tab.texts(css(".shortest")) == ["10,720 km", "8,920 km", "13,640 km"]
+  expect tab.texts(css(".card-second .ends")) == ["34°S, 108°W → 34°S, 150°E"]
 
   // C and D are on one parallel, and the straight line goes 258° along it.
   expect tab.texts(css(".card-second .detour")) == ["23,780 km"]

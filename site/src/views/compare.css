@@ -1,4 +1,5 @@
 .comparison { display: grid; grid-template-columns: minmax(0, 1.1fr) minmax(0, 1.2fr) minmax(0, 0.8fr); gap: 1.25rem 2rem; }
+.comparison { --background: var(--panel); --row-background: var(--panel); }
 .comparison > div { display: flex; flex-direction: column; gap: 0.6rem; }
 
 @media (width < 70rem) {
@@ -17,15 +18,17 @@ figcaption { font-size: inherit; text-align: center; }
 
 .dot { width: 0.6rem; height: 0.6rem; translate: -50% 50%; border: 1.5px solid var(--ink); border-radius: 50%; background: var(--panel); color: var(--ink); }
 .dot span { top: 50%; left: 0.8rem; translate: 0 -50%; }
-.mine { width: 0.9rem; height: 0.9rem; border-color: var(--panel); background: var(--ellipse); color: var(--ellipse); font-weight: 700; }
+.mine { width: 0.9rem; height: 0.9rem; border-color: var(--panel); background: var(--ellipse); box-shadow: 0 0 0 3px color-mix(in srgb, var(--ellipse) 30%, transparent); }
 
 /* These labels would otherwise collide, or run off the chart. */
 .dot-gall_peters span { margin-top: -0.35rem; }
 .dot-mollweide span { margin-top: 0.3rem; }
 .dot-mercator span { left: auto; right: 0.8rem; margin-top: -0.2rem; }
-.mine span { top: -0.6rem; left: 0.6rem; }
 
-.ranking { --background: var(--panel); }
+/* The design's own dot can go anywhere, so it's named in a corner. */
+.legend { top: 0.6rem; right: 0; color: var(--ellipse); font-weight: 700; }
+.legend::before { content: "● "; }
+
 .ranking :global(tr):has(.own-row) { --row-background: color-mix(in srgb, var(--ellipse) 12%, var(--panel)); font-weight: 700; }
 
 .challenges { display: grid; grid-template-columns: repeat(auto-fit, minmax(min(14rem, 100%), 1fr)); flex: 1; gap: 0.5rem; margin: 0; padding: 0; list-style: none; }

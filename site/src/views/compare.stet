@@ -18,7 +18,7 @@ pub view Comparison() {
       <h2>"Against the standards"</h2>
       <Ranking/>
       <small class="muted">
-        "Mean errors, so lower is better. Mercator stops growing at 70° here."
+        "Mean errors, so lower is better. Mercator's spacing is capped past 70°."
       </small>
     </div>
     <div>
@@ -29,6 +29,10 @@ pub view Comparison() {
 }
 
 view TradeOff() {
+  live is_off_chart =
+    max(along_scale(editor.score, :area), along_scale(editor.score, :angle)) == 100.0
+  live own_label = if @is_off_chart { "Yours, off the chart" } else { "Yours" }
+
   <figure
     role="img"
     aria-label="A chart of angle error against area error, for the figures in the table"
@@ -52,7 +56,8 @@ view TradeOff() {
           class="dot dot-{standard.name}"
         />
       }
-      <Dot name={own_name} score={editor.score} class="dot mine"/>
+      <span class="legend">{@own_label}</span>
+      <Dot name="" score={editor.score} class="dot mine"/>
     </div>
     <figcaption>"Area error across, and angle error up"</figcaption>
   </figure>

@@ -43,3 +43,11 @@ test "a challenge is ticked for as long as the design meets it" {
   for _ in 0..2 { tab.click("Undo") }
   expect tab.count(css(".met")) == 0
 }
+
+test "a score that's beyond the chart says so" {
+  tab = open_tab("/")
+  tab.click("Sinusoidal")
+  expect tab.texts(css(".legend")) == ["Yours"]
+  for _ in 0..5 { tab.press_in("Length at 0°", "shift+right") }
+  expect tab.texts(css(".legend")) == ["Yours, off the chart"]
+}

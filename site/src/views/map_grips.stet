@@ -21,7 +21,7 @@ pub view Ruler() {
       class="leader"
       d={paths.line([start, viewer.paper.pixel(parallel * degree, -half_turn)])}
     />
-    <text transform="translate({start.text()})" x="11" y="-4">"{parallel}°"</text>
+    <text transform="translate({start.text()})" x="16" y="-4">"{parallel}°"</text>
   }
 }
 

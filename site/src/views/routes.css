@@ -25,12 +25,14 @@
 .pin.chosen { background: var(--ink); color: var(--panel); }
 .pin::after { content: ""; position: absolute; inset: -0.4rem; }
 
-.panel { display: grid; grid-template-columns: minmax(0, 1fr); align-content: center; gap: 0.15rem; padding-block: 0.6rem; text-align: start; font-size: 0.85rem; }
+.panel { display: grid; grid-template-columns: repeat(auto-fit, minmax(min(12rem, 100%), 1fr)); align-items: center; gap: 0.15rem 0.5rem; padding-block: 0.6rem; text-align: start; font-size: 0.85rem; }
+.half { display: grid; gap: 0.15rem; }
 .panel[aria-pressed="true"] { border-color: var(--ink); }
-.heading { display: flex; align-items: baseline; justify-content: space-between; gap: 0.5rem; white-space: nowrap; }
+.heading { display: flex; align-items: baseline; gap: 0.5rem; white-space: nowrap; }
 .heading strong { color: var(--ink); font: 700 1rem var(--font-heading); }
-.remark { color: var(--muted-foreground); font-size: 0.75rem; }
-.figure { display: flex; align-items: center; gap: 0.45rem; color: var(--muted-foreground); white-space: nowrap; }
+.remark { color: var(--length-tint); font-size: 0.75rem; }
+.ends { color: var(--muted-foreground); font-size: 0.78rem; }
+.figure { display: flex; align-items: center; gap: 0.35rem; color: var(--muted-foreground); white-space: nowrap; }
 .figure i { flex: 0 1 1rem; border-top: 2.5px solid var(--ink); }
 .figure .dashed { border-top: 1.5px dashed var(--ink); }
 .figure b { margin-inline-start: auto; color: var(--foreground); font-weight: 600; font-variant-numeric: tabular-nums; }

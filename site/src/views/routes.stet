@@ -80,15 +80,20 @@ view RouteCard(trip: Trip) {
     data-tip="Both are real distances on a globe the size of the Earth. Drag the pins to move the route."
     on.click={show(trip)}
   >
-    <span class="heading">
-      <strong>"{trip.from.letter()} to {trip.to.letter()}"</strong>
-      <small class="remark">{@remark}</small>
+    <span class="half">
+      <span class="heading">
+        <strong>"{trip.from.letter()} to {trip.to.letter()}"</strong>
+        <small class="remark">{@remark}</small>
+      </span>
+      <small class="ends">"{@route.from.text()} → {@route.to.text()}"</small>
     </span>
-    <span class="figure">
-      <i></i>"Shortest route" <b class="shortest">{km_text(@route.km())}</b>
-    </span>
-    <span class="figure">
-      <i class="dashed"></i>"Via straight line" <b class="detour">{straight_text(@route)}</b>
+    <span class="half">
+      <span class="figure">
+        <i></i>"Shortest route" <b class="shortest">{km_text(@route.km())}</b>
+      </span>
+      <span class="figure">
+        <i class="dashed"></i>"Via straight line" <b class="detour">{straight_text(@route)}</b>
+      </span>
     </span>
   </button>
 }

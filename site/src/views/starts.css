@@ -6,3 +6,4 @@ svg { width: 2.1rem; height: auto; }
 path { fill: var(--sea); stroke: currentColor; stroke-width: 34; stroke-linejoin: round; }
 
 @media (width >= 44rem) { .starts { flex-wrap: wrap; } }
+@media (44rem <= width < 70rem) { .eyebrow { display: none; } }
