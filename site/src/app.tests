@@ -157,10 +157,21 @@ test "a parallel's end can be dragged on the map, and stays under the pointer" {
   expect tab.bounding_box(handle).x.is_near(start.x - distance, 1.0)
 }
 
+test "a map that's pulled wider keeps its scale until it's let go, and then fits its frame again" {
+  tab = square_grid_tab()
+  handle = "Length at 0°, on the map"
+  start = tab.bounding_box(handle)
+  pull(tab, handle, 20.0, 0.0)
+  expect tab.bounding_box(handle).x.is_near(start.x + 20.0, 1.0)
+  tab.pointer_up()
+  expect tab.bounding_box(handle).x.is_near(start.x, 1.0)
+}
+
 test "a parallel can be lowered on the map, but never past the ones below it" {
   tab = square_grid_tab()
   handle = "Height of 60°, on the map"
   expect reading(tab, handle) == "1.05"
+  expect tab.bounding_box(handle).y.is_near(tab.bounding_box("Length at 60°, on the map").y, 0.5)
   drag_by(tab, handle, 0.0, radius_on_screen(tab) * 0.2)
   expect reading(tab, handle) == "0.85" and reading(tab, "Length at 60°") == "1.00"
 

@@ -19,7 +19,7 @@ fn shows_lambert(tab: BrowserTab) -> Bool {
     and tab.is_checked("Lock equal area")
 }
 
-test "the design is still there after a reload, and so is an Undo" {
+test "the design is still there after a reload, and so is an Undo or a Redo" {
   tab = square_grid_tab()
   tab.click("Lock equal area")
   tab.reload()
@@ -28,6 +28,9 @@ test "the design is still there after a reload, and so is an Undo" {
   tab.click("Undo")
   tab.reload()
   expect shows_lambert(tab)
+  for button in ["Mercator", "Undo", "Redo"] { tab.click(button) }
+  tab.reload()
+  expect chosen_start(tab) == ["Mercator"]
 }
 
 test "a link opens its design, and Undo or a reload brings one's own back" {

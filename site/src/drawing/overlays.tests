@@ -36,3 +36,9 @@ test "a place is in the clear just when its angle error is within the level" (
   if place.longitude.abs() < span { expect error <= F64(level) }
   if place.longitude.abs() > span { expect error >= F64(level) }
 }
+
+test "the plate carrée's angle shading passes 40° between the parallels at 60° and 61°" {
+  paper = sheet_of(:plate_carree)
+  hole = angle_shade(paper, 40).strip_prefix(paper.outline()) else panic("the outline comes first")
+  expect hole.contains("L140,140L500,138L") and hole.contains("L500,138L860,140L")
+}

@@ -26,3 +26,9 @@ test "a land across the edge is drawn at both sides, and not stretched between t
   expect square_sheet().coast(land) == "M120,260L160,240L160,280ZM840,260L880,240L880,280Z"
   expect square_sheet(meridian: half_turn).coast(land) == "M480,260L520,240L520,280Z"
 }
+
+test "the grid's meridians turn with the lands" {
+  grid = square_sheet(meridian: 5_00).grid()
+  expect grid.contains("M490,440L") and not grid.contains("M510,440L")
+  expect grid.contains("M140,140L860,140")  // This is the parallel at 60°N.
+}

@@ -91,3 +91,10 @@ pub fn true_length(parallel: Parallel) -> Int {
 expect true_length(0) == one and true_length(60) == one / 2 and true_length(89) == 17_452
 expect Place { latitude: -12_50, longitude: 179_60 }.text() == "13°S, 180°"
 expect Place { latitude: -49, longitude: -3_00 }.text() == "0°, 3°W"
+
+test "the table that the area check relies on has every parallel's cosine" {
+  for parallel in 0..=90 {
+    expect from_millionths(true_length(parallel))
+      .is_near(F64(90 - parallel).to_radians().sin(), 1e-6)
+  }
+}

@@ -9,7 +9,13 @@ test "the cards give the plate carrée's scores, and how many standards each bea
   expect tab.texts(css(".score small"))
     == ["beats 1 of 7 standards", "beats 5 of 7 standards", "beats 5 of 7 standards"]
 
-  // The root of 57.1/200 is 0.534, and 16.8/45 is 0.374.
+  // The root of 57.1/200 is 0.534, 16.8/45 is 0.374, and 28.54/60 is 0.476.
+  for (card, left) in [
+    (".score-area b", "53.4%"), (".score-angle b", "37.4%"), (".score-distance b", "47.6%"),
+  ] {
+    expect (tab.attribute(css(card), "style") else "").contains("left: {left}")
+  }
+
   style = tab.attribute(css(".dot.mine"), "style") else ""
   expect style.contains("left: 53.4%") and style.contains("bottom: 37.4%")
 }

@@ -45,3 +45,15 @@ test "the globe turns by a drag or by the keys, and stops short of the pole" {
   tab.press("down")
   expect tab.texts(css(".place")) == ["88°N, 15°W"]
 }
+
+test "the globe faces the probed place, however the map is turned" {
+  tab = square_grid_tab()
+  tab.type("Central meridian", "30")
+
+  // These steps lead to pin A, so its route starts at the center.
+  tab.focus(css(".probe svg"))
+  for _ in 0..9 { tab.press("shift+left") }
+  for key in ["left", "left", "left", "down", "down", "down"] { tab.press(key) }
+  expect tab.texts(css(".place")) == ["42°N, 78°W"]
+  expect (tab.attribute(css(".arc.chosen"), "d") else "").starts_with("M0,0L")
+}
