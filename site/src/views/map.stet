@@ -52,7 +52,7 @@ pub view WorldMap() {
       viewBox="0 0 {sheet.width} {sheet.height}"
       role="img"
       aria-label="The world on your projection"
-      on.click={aim_probe(event)}
+      on.pointerdown={aim_probe(event)}
     >
       <clipPath id="map-edge"><path d={@outline}/></clipPath>
       <path class="sea" d={@outline}/>

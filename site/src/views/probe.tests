@@ -1,4 +1,4 @@
-import test_tabs { BrowserTab, css }
+import test_tabs { BrowserTab, css, open_blank_tab }
 import ../helpers { square_grid_tab }
 
 with test_tabs
@@ -56,4 +56,12 @@ test "the globe faces the probed place, however the map is turned" {
   for key in ["left", "left", "left", "down", "down", "down"] { tab.press(key) }
   expect tab.texts(css(".place")) == ["42°N, 78°W"]
   expect (tab.attribute(css(".arc.chosen"), "d") else "").starts_with("M0,0L")
+}
+
+test "a finger, which can't hover, probes the map with a tap" {
+  tab = open_blank_tab()
+  tab.add_touch_screen()
+  tab.visit("/")
+  tab.tap(css(".map"))
+  expect tab.texts(css(".place")) == ["0°, 0°"]
 }
