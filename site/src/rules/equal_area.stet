@@ -3,7 +3,7 @@
 // The checked points lie halfway between one whole degree of latitude and the next. The area scale
 // is the same all along a parallel and in both hemispheres, so 90 of them cover the map.
 import ./globe { Band, one, true_length }
-import ./projection { Projection, max_length, max_spacing }
+import ./projection { Projection }
 
 pub const tolerance_percent = 1
 
