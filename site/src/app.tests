@@ -133,6 +133,16 @@ test "locking respaces the parallels, and then either curve leads the other" {
   expect reading(tab, "Length at 60°") == "0.55" and tab.is_visible("Equal area")
 }
 
+test "with the lock on, a handle that's out of reach stays where it was" {
+  tab = open_tab("/")
+  tab.click("Mollweide")
+  tab.click("Lock equal area")
+  tab.press_in("Spacing at 15°", "right")
+  expect reading(tab, "Spacing at 15°") == "1.11" and reading(tab, "Length at 15°") == "0.87"
+  tab.press("left")
+  expect reading(tab, "Length at 15°") == "0.88" and reading(tab, "Length at 90°") == "0.00"
+}
+
 test "the lock lets go for a standard that isn't equal-area, and Undo brings it back" {
   tab = open_tab("/")
   tab.click("Lock equal area")

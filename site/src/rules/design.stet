@@ -61,16 +61,14 @@ fn Design.with_curve(self, curve: Curve, values: [Int]) -> Design {
   claim if not @is_locked and curve is :length { result.map.spacings == @map.spacings }
   claim if not @is_locked and curve is :spacing { result.map.lengths == @map.lengths }
 
-  map = match curve {
-    :length => Projection(values, @map.spacings)
-    :spacing => Projection(@map.lengths, values)
+  map = match (curve, @is_locked) {
+    (:length, false) => Projection(values, @map.spacings)
+    (:spacing, false) => Projection(@map.lengths, values)
+    (:length, true) => equal_area.with_lengths(@map, values)
+    (:spacing, true) => equal_area.with_spacings(@map, values)
   }
 
-  if not @is_locked { return Design { map, is_locked: false } }
-  match curve {
-    :length => Design { map: equal_area.spacings_follow(map), is_locked: true }
-    :spacing => Design { map: equal_area.lengths_follow(map), is_locked: true }
-  }
+  Design { map, is_locked: @is_locked }
 }
 
 // The lowest that one of a curve's values can be pulled.

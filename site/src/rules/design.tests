@@ -21,6 +21,34 @@ test "a pull fades out at the edge of its reach" {
   expect 600_000 < bent.map.lengths[40] < bent.map.lengths[35] < one
 }
 
+test "with area locked, a pull on either curve leaves both as they were beyond its reach" {
+  design = start(each(Standard.mollweide, Standard.equal_earth), is_locked: true)
+  (before, after) = (design.map, design.bent(each(Curve.all), 45, 600_000, :narrow).map)
+  expect after.lengths[..=30] == before.lengths[..=30]
+  expect after.lengths[60..] == before.lengths[60..]
+  expect after.spacings[..30] == before.spacings[..30]
+  expect after.spacings[60..] == before.spacings[60..]
+
+  // It's felt right up to there.
+  expect after.lengths[31] != before.lengths[31] and after.lengths[59] != before.lengths[59]
+}
+
+test "fifty pulls to and fro on a locked Mollweide leave its pole pointed, and don't blur it" {
+  original = start(:mollweide, is_locked: true)
+  var design = original
+  for _ in 0..50 {
+    for pull in [10_000, -10_000] {
+      design = design.bent(:spacing, 15, Curve.spacing.at(design.map, 15) + pull, :medium)
+    }
+  }
+
+  expect design.map.lengths[50..] == original.map.lengths[50..] and design.map.lengths[90] == 0
+  expect design.map.spacings[50..] == original.map.spacings[50..]
+  for parallel in 0..50 {
+    expect reading(design, :length, parallel).is_near(reading(original, :length, parallel), 0.002)
+  }
+}
+
 test "opening a pointed pole into a line leaves the outline bulging outward" {
   map = start(:mollweide, is_locked: true).bent(:length, 90, 300_000, :medium).map
   slopes = List.filled_by(18, step => {

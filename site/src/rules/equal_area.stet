@@ -67,18 +67,56 @@ pub fn length_for(map: Projection, band: Band) -> Int {
   area_on_globe(band) / (2 * map.spacings[band])
 }
 
-// Keeps the spacings as nearly as it can, and gives the parallels the lengths that they call for.
-// A parallel borders two bands and has to split the difference, so the spacings are then trimmed to
-// fit. They also give way wherever a parallel would be too long.
-pub fn lengths_follow(map: Projection) -> Projection {
+// Gives an equal-area map new lengths, and respaces just the bands beside those that changed.
+pub fn with_lengths(before: Projection, lengths: [Int]) -> Projection {
+  require lengths.size == 91
+  proved require is_equal_area(before)
   claim is_equal_area(result)
 
-  middles = List.filled_by(90, band => length_for(map, band))
-  var lengths =
-    List.filled_by(90, parallel => (middles[max(parallel - 1, 0)] + middles[parallel]) / 2)
+  asked = Projection(lengths, before.spacings)
+  spacings = List.filled_by(90, band => {
+    is_kept = asked.lengths[band] == before.lengths[band]
+      and asked.lengths[band + 1] == before.lengths[band + 1]
+    if is_kept { Int(before.spacings[band]) } else { spacing_for(asked, band) }
+  })
+
+  Projection(asked.lengths, spacings)
+}
+
+// Gives an equal-area map new spacings, as nearly as it can, by changing its lengths. A parallel
+// borders two bands and has to split the difference, so the spacings are then trimmed to fit. They
+// also give way wherever a parallel would be too long.
+pub fn with_spacings(before: Projection, spacings: [Int]) -> Projection {
+  require spacings.size == 90
+  proved require is_equal_area(before)
+  claim is_equal_area(result)
+
+  asked = Projection(before.lengths, spacings)
+  var lengths = List.filled_by(90, parallel => followed_length(before, asked, parallel))
+  lengths.push(before.lengths[90])
 
   // The last band gets just what it calls for, without the pole's length going below zero.
-  lengths[89] = min(lengths[89], 2 * middles[89])
-  lengths.push(2 * middles[89] - lengths[89])
-  spacings_follow(Projection(lengths, map.spacings))
+  if asked.spacings[89] != before.spacings[89] {
+    both_sides = 2 * length_for(asked, 89)
+    lengths[89] = min(lengths[89], both_sides)
+    lengths[90] = both_sides - lengths[89]
+  }
+
+  with_lengths(before, lengths)
+}
+
+// A parallel goes to the mean of the lengths that its two bands call for. It was usually a little
+// off that mean, and to forget that at once would blur the curve at the slightest pull. So it's
+// forgotten by degrees, and fully once the mean has changed by a quarter.
+fn followed_length(before: Projection, asked: Projection, parallel: Band) -> Int {
+  below = max(parallel - 1, 0)
+
+  // If one of its bands wasn't respaced, moving the parallel would disturb that one.
+  if [below, parallel].any(band => asked.spacings[band] == before.spacings[band]) {
+    return before.lengths[parallel]
+  }
+
+  now = (length_for(asked, below) + length_for(asked, parallel)) / 2
+  then = (length_for(before, below) + length_for(before, parallel)) / 2
+  now + (before.lengths[parallel] - then) * max(then - 4 * (now - then).abs(), 0) / then
 }

@@ -32,8 +32,8 @@ test "spacing a square grid for equal area makes Lambert's, where the height is 
   }
 }
 
-test "giving a square grid equal-area lengths makes the sinusoidal" {
-  followed = lengths_follow(square_grid())
+test "spacing an equal-area map evenly makes the sinusoidal" {
+  followed = with_spacings(spacings_follow(square_grid()), square_grid().spacings)
   for parallel in 0..=90 {
     expect (followed.lengths[parallel] - true_length(parallel)).abs() < 200
   }
@@ -41,10 +41,22 @@ test "giving a square grid equal-area lengths makes the sinusoidal" {
   expect followed.spacings.all(spacing => (spacing - one).abs() < 500)
 }
 
+test "a band that passes with little to spare is left alone when another one changes" {
+  before = with_one_spacing(80, 1_009_000)
+  expect with_lengths(before, before.lengths.map(length => Int(length))) == before
+  asked = List.filled_by(90, band => if band < 10 { 1_200_000 } else { Int(before.spacings[band]) })
+  expect with_spacings(before, asked).spacings[10..] == before.spacings[10..]
+}
+
 test "either curve can follow a jagged one" (noise: List<u16>) {
   values = List.filled_by(91, at => 50 * Int(noise.get(at % max(noise.size, 1)) else 0))
   jagged = Projection(values, values[..90])
-  for followed in [spacings_follow(jagged), lengths_follow(jagged)] {
+  for followed in [
+    spacings_follow(jagged),
+    with_lengths(sinusoidal(), values),
+    with_spacings(sinusoidal(), values[..90]),
+    with_spacings(spacings_follow(jagged), values[..90]),
+  ] {
     for band in 0..90 { expect area_scale(followed, band).is_near(1.0, 0.001) }
   }
 }
