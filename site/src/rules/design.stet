@@ -1,7 +1,7 @@
 // The projection that a student is working on, and the ways to change it.
 import math { pi }
 import ./equal_area { is_equal_area }
-import ./globe { Parallel, one }
+import ./globe { Parallel, degree, one, pole }
 import ./projection { Projection, max_length, max_spacing }
 
 pub type Design { pub readonly map: Projection, pub readonly is_locked: Bool }
@@ -29,10 +29,20 @@ pub table Curve | title: Str | most: Int {
 }
 
 // How many degrees each way a pull on a curve is felt.
-pub table Reach | title: Str | degrees: F64 {
-  narrow        | "Narrow"   | 15.0
-  medium        | "Medium"   | 35.0
-  wide          | "Wide"     | 70.0
+pub table Reach | title: Str | degrees: Int {
+  narrow        | "Narrow"   | 15
+  medium        | "Medium"   | 35
+  wide          | "Wide"     | 70
+}
+
+// Whether the two differ only from the parallel `low` to `high`. Either may be off the table.
+pub spec fn differ_only_between(a: Projection, b: Projection, low: Int, high: Int) -> Bool {
+  are_lengths_kept = every parallel in 0..=90 {
+    low <= parallel <= high or a.lengths[parallel] == b.lengths[parallel]
+  }
+
+  are_lengths_kept
+    and every band in 0..90 { low <= band < high or a.spacings[band] == b.spacings[band] }
 }
 
 // A spacing belongs to a band, so at a parallel it's the mean of those on either side.
@@ -50,9 +60,15 @@ fn Curve.values(self, map: Projection) -> List<Int> {
   }
 }
 
-// The latitude, in degrees, that one of `values` belongs to. The last spacing stands for the pole.
-fn Curve.latitude_of(self, index: Int) -> F64 {
-  if self is :length { F64(index) } else if index == 89 { 90.0 } else { F64(index) + 0.5 }
+// The latitude that one of `values` belongs to. The last spacing stands for the pole.
+fn Curve.latitude_of(self, index: Int) -> Int {
+  if self is :length {
+    index * degree
+  } else if index == 89 {
+    pole
+  } else {
+    index * degree + degree / 2
+  }
 }
 
 // Replaces one curve. If area is locked, the other follows it.
@@ -87,6 +103,9 @@ pub fn Design.bent(self, curve: Curve, parallel: Parallel, target: Int, reach: R
   claim if not @is_locked and curve is :length { result.map.spacings == @map.spacings }
   claim if not @is_locked and curve is :spacing { result.map.lengths == @map.lengths }
 
+  // Locked or not, neither curve changes at all beyond the reach.
+  claim differ_only_between(result.map, @map, parallel - reach.degrees, parallel + reach.degrees)
+
   values = curve.values(@map)
   pull = target - curve.at(@map, parallel)
   rooms = List.filled_by(values.size, index => {
@@ -99,7 +118,9 @@ pub fn Design.bent(self, curve: Curve, parallel: Parallel, target: Int, reach: R
 
   distance = min(F64(pull.abs()), held_room)
   bent_values = List.filled_by(values.size, index => {
-    full_move = distance * influence(curve.latitude_of(index), parallel, reach)
+    latitude = curve.latitude_of(index)
+    if (latitude - parallel * degree).abs() >= reach.degrees * degree { return values[index] }
+    full_move = distance * influence(globe.degrees(latitude), parallel, reach)
     move = eased(full_move, rooms[index], held_room)
     values[index] + if pull > 0 { move } else { -move }
   })
@@ -113,11 +134,11 @@ fn eased(move: F64, room: F64, held_room: F64) -> Int {
   min(move * 2.0 * room / (room + held_room), room).round().to_int_clamped()
 }
 
-// What share of a pull on the parallel `held` is felt at this latitude.
+// What share of a pull on the parallel `held` is felt at this latitude, which is within its reach.
 fn influence(latitude: F64, held: Parallel, reach: Reach) -> F64 {
   // A pole is the curve's loose end. A bell there would give the map a lip, like a jar's.
   if held == 90 {
-    return max(1.0 - (90.0 - latitude) / reach.degrees, 0.0).powi(3)
+    return (1.0 - (90.0 - latitude) / F64(reach.degrees)).powi(3)
   }
 
   // A pull in the north has a twin in the south. Adding the two keeps the equator free of a kink.
@@ -126,10 +147,10 @@ fn influence(latitude: F64, held: Parallel, reach: Reach) -> F64 {
 }
 
 fn bell(offset: F64, reach: Reach) -> F64 {
-  if offset.abs() >= reach.degrees {
+  if offset.abs() >= F64(reach.degrees) {
     0.0
   } else {
-    (1.0 + (pi * offset / reach.degrees).cos()) / 2.0
+    (1.0 + (pi * offset / F64(reach.degrees)).cos()) / 2.0
   }
 }
 
@@ -137,8 +158,11 @@ fn bell(offset: F64, reach: Reach) -> F64 {
 // below it. So the parallels above are pushed along, and none can be overtaken.
 pub fn Design.raised(self, parallel: Parallel, target: Int, reach: Reach) -> Design {
   claim result.is_locked == @is_locked
+  claim if not @is_locked { result.map.lengths == @map.lengths }
+  spec held = max(parallel - 8, 0)
+  claim differ_only_between(result.map, @map, held - reach.degrees, held + reach.degrees)
 
-  latitude = parallel * globe.degree
+  latitude = parallel * degree
   if target == @map.height_at(latitude) { return self }
   below = max(parallel - 8, 0)
   var low = 0, high = max_spacing

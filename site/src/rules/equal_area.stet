@@ -3,7 +3,7 @@
 // The checked points lie halfway between one whole degree of latitude and the next. The area scale
 // is the same all along a parallel and in both hemispheres, so 90 of them cover the map.
 import ./globe { Band, one, true_length }
-import ./projection { Projection }
+import ./projection { Projection, max_length, min_length }
 
 pub const tolerance_percent = 1
 
@@ -72,6 +72,15 @@ pub fn with_lengths(before: Projection, lengths: [Int]) -> Projection {
   require lengths.size == 91
   proved require is_equal_area(before)
   claim is_equal_area(result)
+  claim every parallel in 0..=90 {
+    result.lengths[parallel] == lengths[parallel].clamp(min_length(parallel), max_length)
+  }
+
+  claim every band in 0..90 {
+    if lengths[band] == before.lengths[band] and lengths[band + 1] == before.lengths[band + 1] {
+      result.spacings[band] == before.spacings[band]
+    }
+  }
 
   asked = Projection(lengths, before.spacings)
   spacings = List.filled_by(90, band => {
@@ -90,6 +99,17 @@ pub fn with_spacings(before: Projection, spacings: [Int]) -> Projection {
   require spacings.size == 90
   proved require is_equal_area(before)
   claim is_equal_area(result)
+
+  // A band that keeps its spacing stays just as it was, unless it's beside a last band that
+  // doesn't.
+  claim every band in 0..90 {
+    if spacings[band] == before.spacings[band]
+        and (band < 88 or spacings[89] == before.spacings[89]) {
+      result.spacings[band] == before.spacings[band]
+        and result.lengths[band] == before.lengths[band]
+        and result.lengths[band + 1] == before.lengths[band + 1]
+    }
+  }
 
   asked = Projection(before.lengths, spacings)
   var lengths = List.filled_by(90, parallel => followed_length(before, asked, parallel))

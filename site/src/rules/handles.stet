@@ -36,9 +36,28 @@ pub fn Handle.title(self) -> Text {
   }
 }
 
+// The parallel that a pull on this handle is centered on.
+spec fn Handle.center(self) -> Int {
+  match self {
+    :on_curve(_, parallel) => parallel
+    :height(parallel) => max(parallel - 8, 0)
+  }
+}
+
 // The design that results from moving this handle's value by `offset`, as far as it will go.
 pub fn Handle.moved(self, before: Design, offset: F64, reach: Reach) -> Design {
   claim result.is_locked == before.is_locked
+  claim if not before.is_locked {
+    if self is :on_curve(:length, _) {
+      result.map.spacings == before.map.spacings
+    } else {
+      result.map.lengths == before.map.lengths
+    }
+  }
+
+  spec low = @center() - reach.degrees
+  spec high = @center() + reach.degrees
+  claim design.differ_only_between(result.map, before.map, low, high)
 
   if offset == 0.0 { return before }
   target = (@value(before.map) + offset).clamp(0.0, @most())
