@@ -6,7 +6,7 @@ import ./globe { Place, full_turn, half_turn }
 pub data Leg { from: Place, to: Place }
 
 // Whether the shorter way from one to the other is round the back of the map.
-spec fn crosses_edge(from: Place, to: Place) -> Bool {
+pub spec fn crosses_edge(from: Place, to: Place) -> Bool {
   (to.longitude - from.longitude).abs() > half_turn
 }
 
@@ -15,7 +15,7 @@ spec fn face_each_other(a: Place, b: Place) -> Bool {
   a.latitude == b.latitude and a.longitude.abs() == half_turn and b.longitude == -a.longitude
 }
 
-spec fn joins(a: Leg, b: Leg) -> Bool { a.to == b.from or face_each_other(a.to, b.from) }
+pub spec fn joins(a: Leg, b: Leg) -> Bool { a.to == b.from or face_each_other(a.to, b.from) }
 spec fn span(leg: Leg) -> Int { (leg.to.longitude - leg.from.longitude).abs() }
 
 // One step of a line is one leg, or two if it crosses the edge.
@@ -36,6 +36,13 @@ pub fn split_step(from: Place, to: Place) -> List<Leg> {
     span(result[0]) + span(result[1]) == full_turn - span(Leg { from, to })
   }
 
+  // The cut is where the straight step meets the edge, to within a unit of latitude.
+  claim if crosses_edge(from, to) {
+    whole = span(result[0]) + span(result[1])
+    rise = result[0].to.latitude - from.latitude
+    (rise * whole - (to.latitude - from.latitude) * span(result[0])).abs() <= whole
+  }
+
   if (to.longitude - from.longitude).abs() <= half_turn { return [Leg { from, to }] }
   edge = if from.longitude > 0 { half_turn } else { -half_turn }
   (before, after) = (half_turn - from.longitude.abs(), half_turn - to.longitude.abs())
@@ -46,6 +53,34 @@ pub fn split_step(from: Place, to: Place) -> List<Leg> {
   ]
 }
 
+// How often a line crosses the edge on its way to the place at `last`.
+pub spec fn crossings(line: [Place], last: Int) -> Int {
+  claim result >= 0
+  claim if last < line.size {
+    (result > 0) == any at in 1..=last { crosses_edge(line[at - 1], line[at]) }
+  }
+
+  decreases max(last, 0)
+
+  if not 1 <= last < line.size { return 0 }
+  crossings(line, last - 1) + if crosses_edge(line[last - 1], line[last]) { 1 } else { 0 }
+}
+
+// Whether the legs get to this place of the line after one leg for each step and each crossing.
+spec fn reaches(legs: [Leg], line: [Place], at: Int) -> Bool {
+  count = at + crossings(line, at)
+  0 <= at < line.size and 1 <= count <= legs.size and legs[count - 1].to == line[at]
+}
+
+// Whether the legs start where the line does, reach each of its places in turn, and stop there.
+pub spec fn draws(legs: [Leg], line: [Place]) -> Bool {
+  last = line.size - 1
+  last >= 1
+    and legs.size == last + crossings(line, last)
+    and legs[0].from == line[0]
+    and every at in 1..=last { reaches(legs, line, at) }
+}
+
 pub fn split(line: [Place]) -> List<Leg> {
   require line.size >= 2
 
@@ -53,6 +88,7 @@ pub fn split(line: [Place]) -> List<Leg> {
   claim every leg in result { not crosses_edge(leg.from, leg.to) }
 
   // The line is all there, and is only broken from one edge to the same latitude on the other.
+  claim draws(result, line)
   claim result.size >= 1 and result[0].from == line[0]
   claim result[result.size - 1].to == line[line.size - 1]
   claim every place in line[1..] {
@@ -61,12 +97,28 @@ pub fn split(line: [Place]) -> List<Leg> {
 
   claim every at in 1..result.size { joins(result[at - 1], result[at]) }
 
+  // It's broken just if it crosses.
+  claim has_gap(result) == (crossings(line, line.size - 1) > 0)
+
   var legs = split_step(line[0], line[1])
-  for at in 2..line.size { legs.append(split_step(line[at - 1], line[at])) }
+  for at in 2..line.size {
+    invariant legs.size == at - 1 + crossings(line, at - 1)
+    invariant has_gap(legs) == (crossings(line, at - 1) > 0)
+    invariant every done in 1..at { reaches(legs, line, done) }
+
+    legs.append(split_step(line[at - 1], line[at]))
+  }
+
   legs
 }
 
+pub spec fn has_gap(legs: [Leg]) -> Bool {
+  any at in 1..legs.size { legs[at - 1].to != legs[at].from }
+}
+
 pub fn is_split(legs: [Leg]) -> Bool {
+  claim result == has_gap(legs)
+
   for at in 1..legs.size {
     if legs[at - 1].to != legs[at].from { return true }
   }

@@ -38,12 +38,28 @@ pub fn wrapped(longitude: Int) -> Longitude {
 // The 180th meridian has two names, which are drawn at opposite edges. This always gives the
 // eastern.
 pub fn standard_longitude(longitude: Int) -> Longitude {
+  claim (result - longitude) % full_turn == 0 and result != -half_turn
+
   if wrapped(longitude) == -half_turn { half_turn } else { wrapped(longitude) }
+}
+
+// The same place, with 180°W written as 180°E.
+pub fn Place.standard(self) -> Place {
+  claim result.latitude == @latitude
+  claim result.longitude == if @longitude == -half_turn { half_turn } else { @longitude }
+
+  Place { latitude: @latitude, longitude: standard_longitude(@longitude) }
 }
 
 // The nearest place that's on whole degrees, so that its label is exact. It's never a pole, which
 // has no longitude.
 pub fn Place.snapped(latitude: Int, longitude: Int) -> Place {
+  claim result.latitude % degree == 0 and result.longitude % degree == 0
+  claim result.latitude.abs() < pole
+
+  // A route ends at the standard name of its place, and the pin has to be at the same edge.
+  claim result == result.standard()
+
   Place {
     latitude: whole_degrees(latitude).clamp(-89, 89) * degree,
     longitude: standard_longitude(whole_degrees(longitude) * degree),
@@ -54,6 +70,9 @@ fn whole_degrees(angle: Int) -> Int { (angle + degree / 2).floor_div(degree) }
 
 // The same place, with its longitude counted from `meridian`.
 pub fn Place.seen_from(self, meridian: Int) -> Place {
+  claim result.latitude == @latitude
+  claim (result.longitude + meridian - @longitude) % full_turn == 0
+
   Place { latitude: @latitude, longitude: wrapped(@longitude - meridian) }
 }
 

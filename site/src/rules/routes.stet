@@ -25,15 +25,26 @@ fn Route.heading(self) -> Vector {
 
 // Places along the route, close enough together to be joined by straight strokes on a map.
 pub fn Route.waypoints(self) -> List<Place> {
+  claim result.size >= 2
+  claim result[0] == @from.standard() and result[result.size - 1] == @to.standard()
+
   (start, heading, length) = (sphere.toward(@from), @heading(), sphere.arc(@from, @to))
-  var places: List<Place> = [start.place()], gone = 0.0
+  var places: List<Place> = [@from.standard()], gone = 0.0
   loop {
     // Meridians crowd together near a pole, so the steps get shorter there.
     nearness = globe.radians(places[places.size - 1].latitude).cos()
-    gone = min(gone + max(nearness, 0.01).to_radians(), length)
+    gone += max(nearness, 0.01).to_radians()
+    if gone >= length { break }
     places.push((start * gone.cos() + heading * gone.sin()).place())
-    if gone == length { return places }
   }
+
+  places.push(@to.standard())
+  places
+}
+
+// The waypoints, with their longitudes counted from the middle of the map.
+fn Route.line(self, meridian: Longitude) -> List<Place> {
+  @waypoints().map(place => place.seen_from(meridian))
 }
 
 // The strokes that draw the route on a map with this meridian in its middle.
@@ -42,7 +53,21 @@ pub fn Route.legs(self, meridian: Longitude) -> List<Leg> {
     (leg.to.longitude - leg.from.longitude).abs() <= globe.half_turn
   }
 
-  edge.split(@waypoints().map(place => place.seen_from(meridian)))
+  // They run from pin to pin through every waypoint, and only break from one edge to the other.
+  claim result.size >= 1 and result[0].from == @from.standard().seen_from(meridian)
+  claim result[result.size - 1].to == @to.standard().seen_from(meridian)
+  claim edge.draws(result, @line(meridian))
+  claim every at in 1..result.size { edge.joins(result[at - 1], result[at]) }
+
+  edge.split(@line(meridian))
+}
+
+pub fn Route.is_split(self, meridian: Longitude) -> Bool {
+  spec line = @line(meridian)
+  claim result == edge.has_gap(@legs(meridian))
+  claim result == any at in 1..line.size { edge.crosses_edge(line[at - 1], line[at]) }
+
+  edge.is_split(@legs(meridian))
 }
 
 const straight_steps = 400

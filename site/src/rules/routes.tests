@@ -22,6 +22,29 @@ test "where a route is split depends on the central meridian" {
   expect edge.is_split(route((10, -20), (10, 20)).legs(180_00))
 }
 
+// A shortest route goes the short way round in longitude, so its two ends settle this.
+test "a route is split just when its pins are over half the map apart" (
+  from: Place,
+  to: Place,
+  meridian: Longitude,
+) {
+  trip = Route {
+    from: Place.snapped(from.latitude, from.longitude),
+    to: Place.snapped(to.latitude, to.longitude),
+  }
+
+  if trip.is_antipodal() { return }
+  apart = trip.from.seen_from(meridian).longitude - trip.to.seen_from(meridian).longitude
+  expect trip.is_split(meridian) == (apart.abs() > 180_00)
+}
+
+test "a route over a pole isn't split, but one that just misses it behind the edge is" {
+  (latitude, meridian) = (each(-89, -45, 1, 30, 60, 89), each(0, 15_00))
+  expect not route((latitude, -100), (latitude, 80)).is_split(meridian)
+  expect not route((latitude, -100), (latitude, 79)).is_split(meridian)
+  expect route((latitude, -100), (latitude, 81)).is_split(meridian)
+}
+
 test "a route along the edge stays on one side" {
   legs = route((-40, each(180, -180)), (60, each(180, -180))).legs(0)
   expect legs.all(leg => leg.from.longitude == 180_00 and leg.to.longitude == 180_00)

@@ -2,7 +2,6 @@
 import ../drawing/paths
 import ../drawing/sheet
 import ../editor
-import ../rules/edge
 import ../rules/globe { degree }
 import ../rules/routes { Route }
 import ../travel { Pin, Trip }
@@ -104,10 +103,9 @@ fn show(trip: Trip) {
 }
 
 fn remark_on(route: Route) -> Text {
-  is_split = edge.is_split(route.legs(viewer.meridian))
   if route.is_antipodal() {
     "One of many equally short"
-  } else if is_split {
+  } else if route.is_split(viewer.meridian) {
     "Split at the map's edge"
   } else {
     ""
