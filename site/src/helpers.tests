@@ -1,5 +1,6 @@
 // Steps and readings that the page tests share.
 import test_tabs { BrowserTab, css, open_tab, wait }
+import ./drawing/paths { Pixel }
 
 // On the plate carrée, a degree is 912/360 units of the drawing, whose middle is at 500, 260.
 pub fn square_grid_tab() -> BrowserTab {
@@ -27,4 +28,30 @@ pub fn pull(tab: BrowserTab, target: Str, right: F64, down: F64) {
 pub fn drag_by(tab: BrowserTab, target: Str, right: F64, down: F64) {
   pull(tab, target, right, down)
   tab.pointer_up()
+}
+
+// The corners of each separate line of a drawn path.
+pub fn drawn_lines(tab: BrowserTab, selector: Str) -> List<List<Pixel>> {
+  path = tab.attribute(css(selector), "d") else panic("there's no such path")
+  path.replace("Z", "").split('M').list()[1..].map(line => line.split('L').list().map(pixel_from))
+}
+
+fn pixel_from(text: Str) -> Pixel {
+  (x, y) = text.cut(',')
+  Pixel { x: number_from(x), y: number_from(y else "") }
+}
+
+fn number_from(text: Str) -> F64 { text.to_float() else panic("that isn't a number") }
+
+// Where a pin or a handle is placed on the map, in the drawing's units.
+pub fn placed_at(tab: BrowserTab, target: Str) -> Pixel {
+  style = tab.attribute(target, "style") else ""
+  Pixel { x: 10.0 * percentage(style, "left: "), y: 5.2 * percentage(style, "top: ") }
+}
+
+fn percentage(style: Str, name: Str) -> F64 { number_from((style.cut_text(name).1 else "").cut('%').0) }
+
+// A path is written to a tenth of a unit.
+pub fn is_at(drawn: Pixel, exact: Pixel) -> Bool {
+  drawn.x.is_near(exact.x, 0.06) and drawn.y.is_near(exact.y, 0.06)
 }

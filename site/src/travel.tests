@@ -1,5 +1,6 @@
-import test_tabs { BrowserTab, css, role }
-import ./helpers { drag_by, pull, square_grid_tab }
+import test_tabs { BrowserTab, css, open_blank_tab, open_tab, role, wait }
+import ./drawing/paths { Pixel }
+import ./helpers { drag_by, drawn_lines, is_at, placed_at, pull, square_grid_tab }
 
 with test_tabs
 
@@ -7,11 +8,7 @@ fn degree_on_screen(tab: BrowserTab) -> F64 { tab.bounding_box(css(".map")).widt
 
 // Where each stroke of a route starts and ends, across the drawing.
 fn strokes(tab: BrowserTab, route: Str) -> List<(F64, F64)> {
-  path = tab.attribute(css(route), "d") else panic("there's no such route")
-  path[1..].split('M').list().map(stroke => {
-    (from, to) = stroke.cut('L')
-    (from.cut(',').0.to_float() else 0.0, (to else "").cut(',').0.to_float() else 0.0)
-  })
+  drawn_lines(tab, route).map(stroke => (stroke[0].x, stroke[1].x))
 }
 
 test "each card gives the distances that the spherical law of cosines does" {
@@ -36,6 +33,77 @@ test "a route that crosses the edge is drawn in two parts, until the map is turn
     and tab.has_text(css(".card-first"), "Split")
   expect strokes(tab, ".route-second").all(((from, _)) => 420.0 < from < 690.0)
   expect tab.texts(css(".card-second .detour")) == ["9,400 km"]
+}
+
+// Follows a route's strokes from its first pin to its last, and counts the breaks on the way.
+fn breaks_between_pins(tab: BrowserTab, trip: Trip) -> Int {
+  var here = placed_at(tab, css(".pin-{trip.from.name}")), breaks = 0
+  for stroke in drawn_lines(tab, ".route-{trip.name}") {
+    if not is_at(stroke[0], here) {
+      expect is_on_edge(tab, here) and is_at(stroke[0], Pixel { x: 1000.0 - here.x, y: here.y })
+      breaks += 1
+    }
+
+    expect stroke.size == 2 and (stroke[1].x - stroke[0].x).abs() < 15.0
+    here = stroke[1]
+  }
+
+  expect is_at(here, placed_at(tab, css(".pin-{trip.to.name}")))
+  breaks
+}
+
+// The outline has a corner at every degree, and none of these maps has 4 units between two.
+fn is_on_edge(tab: BrowserTab, pixel: Pixel) -> Bool {
+  drawn_lines(tab, ".map .outline")[0]
+    .any(corner => (corner.x - pixel.x).hypot(corner.y - pixel.y) < 4.0)
+}
+
+test "every route is drawn from pin to pin, and breaks only at the edge, when its card says so" {
+  set_time_limit(120s)
+  tab = open_tab("/")
+  tab.click(each("Robinson", "Mollweide", "Gall–Peters"))
+  for (meridian, breaks) in [("0", [0, 1, 0]), ("-85", [0, 0, 0]), ("180", [1, 0, 1])] {
+    tab.type("Central meridian", meridian)
+    expect Trip.all.map(trip => breaks_between_pins(tab, trip)) == breaks
+    for trip in Trip.all {
+      expect tab.has_text(css(".card-{trip.name}"), "Split") == (breaks[Int(trip)] == 1)
+    }
+  }
+}
+
+// The latitude of the great circle through two places, by the navigator's formula. All in degrees.
+fn great_circle_latitude(from: (F64, F64), to: (F64, F64), longitude: F64) -> F64 {
+  from_part = from.0.to_radians().tan() * (to.1 - longitude).to_radians().sin()
+  to_part = to.0.to_radians().tan() * (longitude - from.1).to_radians().sin()
+  ((from_part + to_part) / (to.1 - from.1).to_radians().sin()).atan().to_degrees()
+}
+
+test "every stroke lies on its route's great circle, in the south as in the north" {
+  tab = square_grid_tab()
+  for (route, from, to) in [
+    (".route-first", (42.0, -78.0), (40.0, 84.0)),
+    (".route-second", (-34.0, -108.0), (-34.0, 150.0)),
+    (".route-third", (-48.0, -72.0), (12.0, 54.0)),
+  ] {
+    ends = drawn_lines(tab, route).flat_map(stroke => stroke)
+    expect ends.size > 100
+    for end in ends {
+      (latitude, longitude) = ((260.0 - end.y) * 360.0 / 912.0, (end.x - 500.0) * 360.0 / 912.0)
+      expect latitude.is_near(great_circle_latitude(from, to, longitude), 0.1)
+    }
+  }
+}
+
+test "a card measures the straight line on the map as it's been bent, or says that it leaves it" {
+  tab = square_grid_tab()
+  tab.click("Narrow")
+  for _ in 0..7 { tab.press_in("Length at 0°", "shift+left") }
+
+  // The equator now ends where 54° was. The line from E to F crosses it inside that, until it's
+  // moved 85° to the right.
+  expect tab.has_text(css(".card-third .detour"), " km")
+  tab.type("Central meridian", "-85")
+  expect tab.texts(css(".card-third .detour")) == ["leaves the map"]
 }
 
 test "a pin goes where it's dragged, on a turned map too, and its route becomes the chosen one" {
@@ -91,4 +159,22 @@ test "a pin that's hidden while it's held is let go" {
   tab.press("space")
   tab.point_at(css(".map"), 300.0, 300.0)
   expect tab.name_of(css(".pin-b")) == "Pin B, at 40°N, 94°E"
+}
+
+test "a second finger doesn't move a held pin, and a canceled touch puts it back" {
+  tab = open_blank_tab()
+  tab.add_touch_screen()
+  tab.visit("/")
+  tab.click("Plate carrée")
+  wait(1s)
+  pin = tab.bounding_box(css(".pin-b"))
+  tab.finger_down(css(".pin-b"), pin.width / 2.0, pin.height / 2.0)
+  tab.finger_move(css(".pin-b"), pin.width / 2.0 + 10.0 * degree_on_screen(tab), pin.height / 2.0)
+  tab.finger_down(css(".pin-e"), 5.0, 5.0, finger: 2)
+  tab.finger_move(css(".pin-e"), 50.0, 5.0, finger: 2)
+  tab.finger_up(finger: 2)
+  expect tab.name_of(css(".pin-b")) == "Pin B, at 40°N, 94°E"
+  expect tab.name_of(css(".pin-e")) == "Pin E, at 48°S, 72°W"
+  tab.cancel_touch()
+  expect tab.name_of(css(".pin-b")) == "Pin B, at 40°N, 84°E"
 }

@@ -1,5 +1,6 @@
 import test_tabs { BrowserTab, css, open_blank_tab }
-import ../helpers { square_grid_tab }
+import ../drawing/paths { Pixel }
+import ../helpers { drawn_lines, square_grid_tab }
 
 with test_tabs
 
@@ -56,6 +57,13 @@ test "the globe faces the probed place, however the map is turned" {
   for key in ["left", "left", "left", "down", "down", "down"] { tab.press(key) }
   expect tab.texts(css(".place")) == ["42°N, 78°W"]
   expect (tab.attribute(css(".arc.chosen"), "d") else "").starts_with("M0,0L")
+
+  // From pin B, it's the route's end that's there.
+  for _ in 0..16 { tab.press("shift+right") }
+  for key in ["right", "right", "down", "down"] { tab.press(key) }
+  expect tab.texts(css(".place")) == ["40°N, 84°E"]
+  [arc] = drawn_lines(tab, ".arc.chosen") else panic("the arc should be in one piece")
+  expect arc.last() == Pixel { x: 0.0, y: 0.0 }
 }
 
 test "a finger, which can't hover, probes the map with a tap" {
