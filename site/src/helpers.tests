@@ -1,6 +1,9 @@
 // Steps and readings that the page tests share.
 import test_tabs { BrowserTab, css, open_tab, wait }
 import ./drawing/paths { Pixel }
+import ./rules/design { Design }
+import ./rules/design_code
+import ./rules/projection { Projection }
 
 // On the plate carrée, a degree is 912/360 units of the drawing, whose middle is at 500, 260.
 pub fn square_grid_tab() -> BrowserTab {
@@ -9,6 +12,9 @@ pub fn square_grid_tab() -> BrowserTab {
   wait(1s)  // The handles glide to their new places.
   tab
 }
+
+// An address that opens the page on this map.
+pub fn link_to(map: Projection) -> Text { "/#{design_code.write(Design(map))}" }
 
 // The number that a handle stands for, as the page gives it.
 pub fn reading(tab: BrowserTab, handle: Str) -> Text {
@@ -49,7 +55,9 @@ pub fn placed_at(tab: BrowserTab, target: Str) -> Pixel {
   Pixel { x: 10.0 * percentage(style, "left: "), y: 5.2 * percentage(style, "top: ") }
 }
 
-fn percentage(style: Str, name: Str) -> F64 { number_from((style.cut_text(name).1 else "").cut('%').0) }
+fn percentage(style: Str, name: Str) -> F64 {
+  number_from((style.cut_text(name).1 else "").cut('%').0)
+}
 
 // A path is written to a tenth of a unit.
 pub fn is_at(drawn: Pixel, exact: Pixel) -> Bool {

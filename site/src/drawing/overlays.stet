@@ -56,6 +56,8 @@ pub table AreaClass | label: Str {
 
 // A band is left unshaded just when it passes the equal-area check.
 pub fn area_class(map: Projection, band: Band) -> AreaClass {
+  claim (result is :faithful) == equal_area.passes(map, band)
+
   if equal_area.passes(map, band) { return :faithful }
   scale = equal_area.area_scale(map, band)
   if scale < 1.0 {

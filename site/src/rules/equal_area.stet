@@ -2,7 +2,7 @@
 //
 // The checked points lie halfway between one whole degree of latitude and the next. The area scale
 // is the same all along a parallel and in both hemispheres, so 90 of them cover the map.
-import ./globe { Band, one, true_length }
+import ./globe { Band, Longitude, degree, one, true_length }
 import ./projection { Projection, max_length, min_length }
 
 pub const tolerance_percent = 1
@@ -20,6 +20,8 @@ pub fn area_scale(map: Projection, band: Band) -> F64 {
 }
 
 pub fn passes(map: Projection, band: Band) -> Bool {
+  claim result == is_true_to_area(map, band)
+
   error = (area_on_map(map, band) - area_on_globe(band)).abs()
   error * 100 <= area_on_globe(band) * tolerance_percent
 }
@@ -48,6 +50,32 @@ pub fn verdict(map: Projection) -> Verdict {
 }
 
 pub fn is_equal_area(map: Projection) -> Bool { verdict(map) is :equal_area }
+
+// The check reads the table. This says the same of the points that are drawn: on a map with the
+// label, the cell between any two meridians has 99% to 101% of its true area, in any band of either
+// hemisphere. Both areas are doubled, and in the units of a `Point`.
+pub proof fn drawn_cells_are_true_to_area(
+  map: Projection,
+  south: Int,
+  west: Longitude,
+  east: Longitude,
+) {
+  require is_equal_area(map) and -90 <= south < 90 and west < east
+
+  spec bottom = map.point(south * degree, east).x - map.point(south * degree, west).x
+  spec top = map.point((south + 1) * degree, east).x - map.point((south + 1) * degree, west).x
+  spec height = map.point((south + 1) * degree, west).y - map.point(south * degree, west).y
+  spec true_sides =
+    (true_length(south.abs()) + true_length((south + 1).abs())) * degree * (east - west)
+  spec real = true_sides * one * degree * degree
+  claim 99 * real <= 100 * (bottom + top) * height <= 101 * real
+
+  projection.bands_follow_the_table(map, south)
+  band = min(south.abs(), (south + 1).abs())
+  prove is_true_to_area(map, band)
+  prove (bottom + top) * height == area_on_map(map, band) * (east - west) * degree * degree * degree
+  prove real == area_on_globe(band) * (east - west) * degree * degree * degree
+}
 
 // Keeps the lengths, and spaces the parallels so that every band has its true area.
 pub fn spacings_follow(map: Projection) -> Projection {

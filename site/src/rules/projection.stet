@@ -121,6 +121,16 @@ fn Projection.latitude_near(self, y: Int) -> Latitude {
   if y < 0 { -from_equator } else { from_equator }
 }
 
+// The band north of this latitude is drawn with the lengths and the spacing that the table gives
+// it.
+pub proof fn bands_follow_the_table(map: Projection, south: Int) {
+  require -90 <= south < 90
+  claim map.width_at(south * degree) == map.lengths[south.abs()] * degree
+  claim map.width_at((south + 1) * degree) == map.lengths[(south + 1).abs()] * degree
+  claim map.height_at((south + 1) * degree) - map.height_at(south * degree)
+    == map.spacings[min(south.abs(), (south + 1).abs())] * degree * degree
+}
+
 // Whatever is further north on the globe is higher on the map.
 pub proof fn parallels_stay_in_order(map: Projection, south: Place, north: Place) {
   require south.latitude < north.latitude
