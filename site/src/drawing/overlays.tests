@@ -26,6 +26,18 @@ test "the plate carrée's bands are classed by the secant of their latitude" {
   expect area_shade(sheet_of(:plate_carree), :small) == ""
 }
 
+test "each class of shading starts where its key says" {
+  lengths = Standard.sinusoidal.projection().lengths
+  classes = [499, 501, 799, 801, 989, 991, 1009, 1011, 1249, 1251, 1999, 2001].map(thousandths => {
+    area_class(Projection(lengths, List.filled(90, 1000 * thousandths)), 40).label
+  })
+
+  expect classes == [
+    "under ×0.5", "×0.5–0.8", "×0.5–0.8", "×0.8–1", "×0.8–1", "true", "true", "×1–1.25", "×1–1.25",
+    "×1.25–2", "×1.25–2", "over ×2",
+  ]
+}
+
 test "a place is in the clear just when its angle error is within the level" (
   standard: Standard,
   place: Place,

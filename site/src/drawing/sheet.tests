@@ -1,3 +1,4 @@
+import ../rules/samples { jagged }
 import ../rules/standards { Standard }
 
 // At this scale, a degree on the plate carrée is two pixels.
@@ -14,6 +15,41 @@ test "every standard fits in the frame" (standard: Standard, place: Place) {
   map = standard.projection()
   pixel = Sheet { map, scale: fitting_scale(map) }.pixel_of(place)
   expect 0.0 < pixel.x < width and 0.0 < pixel.y < height
+}
+
+test "any map fits in the frame, and its pixels keep north above south and east right of west" (
+  lengths: List<u8>,
+  spacings: List<u8>,
+) {
+  map = jagged(lengths, spacings)
+  paper = Sheet { map, scale: each(fitting_scale(map), largest_scale(map)) }
+  (west, east) = (paper.meridian_pixels(-half_turn), paper.meridian_pixels(half_turn))
+  expect east[180].y > -1e-6 and east[0].y < height + 1e-6
+  for row in 0..=180 {
+    expect west[row].x > -1e-6 and east[row].x < width + 1e-6 and west[row].y == east[row].y
+    if row > 0 { expect east[row].y < east[row - 1].y }
+    if 0 < row < 180 { expect west[row].x < east[row].x }
+  }
+}
+
+test "the pixel that a place is drawn at leads back to that place, on any map" (
+  lengths: List<u8>,
+  spacings: List<u8>,
+  place: Place,
+) {
+  map = jagged(lengths, spacings)
+  paper = Sheet { map, scale: fitting_scale(map) }
+  found = map.place_at(paper.point_at(paper.pixel_of(place)))
+  expect found?.latitude == place.latitude
+  if place.latitude.abs() < pole { expect found == place }
+}
+
+test "each leg is a stroke of its own, at its own height" {
+  legs = [
+    Leg { from: Place.at(10, 170), to: Place.at(-20, 180) },
+    Leg { from: Place.at(-20, -180), to: Place.at(-50, -150) },
+  ]
+  expect square_sheet(meridian: 30_00).strokes(legs) == "M840,240L860,300M140,300L200,360"
 }
 
 test "a land across the edge is drawn at both sides, and not stretched between them" {

@@ -1,3 +1,4 @@
+import ./samples { jagged }
 import ./standards { Standard }
 
 fn stretch_of(standard: Standard, latitude: Int, longitude: Int) -> Stretch {
@@ -52,4 +53,20 @@ test "the stretch matches how the map itself moves nearby points" (
 
 test "an equal-area map reads as true to area everywhere, even at the poles" (place: Place) {
   expect stretch_at(Standard.mollweide.projection(), place).area().is_near(1.0, 0.001)
+}
+
+test "wherever a map with the label is probed, its area reads as within 1%" (
+  lengths: List<u8>,
+  errors: List<i8>,
+  place: Place,
+) {
+  exact = equal_area.spacings_follow(jagged(lengths, []))
+  spacings = List.filled_by(90, band => {
+    error = Int(errors.get(band % max(errors.size, 1)) else 0).clamp(-95, 95)
+    exact.spacings[band] * (10_000 + error) / 10_000
+  })
+
+  map = Projection(exact.lengths, spacings)
+  expect equal_area.is_equal_area(map)
+  expect stretch_at(map, place).area().is_near(1.0, 0.01)
 }

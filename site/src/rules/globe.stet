@@ -45,6 +45,7 @@ pub fn standard_longitude(longitude: Int) -> Longitude {
 
 // The same place, with 180°W written as 180°E.
 pub fn Place.standard(self) -> Place {
+  claim never panics
   claim result.latitude == @latitude
   claim result.longitude == if @longitude == -half_turn { half_turn } else { @longitude }
 
@@ -69,7 +70,8 @@ pub fn Place.snapped(latitude: Int, longitude: Int) -> Place {
 fn whole_degrees(angle: Int) -> Int { (angle + degree / 2).floor_div(degree) }
 
 // The same place, with its longitude counted from `meridian`.
-pub fn Place.seen_from(self, meridian: Int) -> Place {
+pub fn Place.seen_from(self, meridian: Longitude) -> Place {
+  claim never panics
   claim result.latitude == @latitude
   claim (result.longitude + meridian - @longitude) % full_turn == 0
 

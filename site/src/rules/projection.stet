@@ -37,6 +37,7 @@ pub type Projection {
   claim every parallel in 0..=90 { @lengths[parallel] >= min_length(parallel) }
   claim @heights[0] == 0
   claim every band in 0..90 { @heights[band + 1] == @heights[band] + @spacings[band] }
+  claim every parallel in 0..=90 { 0 <= @heights[parallel] <= parallel * max_spacing }
 
 // A parallel keeps a third of its true length, so only a pole can shrink to a point. Any shorter,
 // and equal area would take more than `max_spacing`.
@@ -62,6 +63,7 @@ pub fn Projection.new(lengths: [Int], spacings: [Int]) -> Projection {
 fn stacked(spacings: [Spacing]) -> List<Int> {
   claim result.size == spacings.size + 1 and result[0] == 0
   claim every band in 0..spacings.size { result[band + 1] == result[band] + spacings[band] }
+  claim every parallel in 0..result.size { 0 <= result[parallel] <= parallel * max_spacing }
 
   var heights: List<Int> = [0]
   for band, spacing in spacings { heights.push(heights[band] + spacing) }
@@ -76,6 +78,8 @@ fn band_of(latitude: Latitude) -> (Band, Int) {
 
 // The `y` of everything at this latitude.
 pub fn Projection.height_at(self, latitude: Latitude) -> Int {
+  claim never panics
+
   (band, part) = band_of(latitude)
   height = (@heights[band] * degree + @spacings[band] * part) * degree
   if latitude < 0 { -height } else { height }
@@ -83,12 +87,18 @@ pub fn Projection.height_at(self, latitude: Latitude) -> Int {
 
 // How far `x` goes for each hundredth of a degree of longitude, at this latitude.
 pub fn Projection.width_at(self, latitude: Latitude) -> Int {
+  claim never panics
+
   (band, part) = band_of(latitude)
   @lengths[band] * (degree - part) + @lengths[band + 1] * part
 }
 
 // The longitude is counted from the middle of the map.
-pub fn Projection.locate(self, place: Place) -> Point { @point(place.latitude, place.longitude) }
+pub fn Projection.locate(self, place: Place) -> Point {
+  claim never panics
+
+  @point(place.latitude, place.longitude)
+}
 
 // A longitude past 180° gives a point beyond the map's edge.
 pub fn Projection.point(self, latitude: Latitude, longitude: Int) -> Point {
@@ -129,6 +139,16 @@ pub proof fn bands_follow_the_table(map: Projection, south: Int) {
   claim map.width_at((south + 1) * degree) == map.lengths[(south + 1).abs()] * degree
   claim map.height_at((south + 1) * degree) - map.height_at(south * degree)
     == map.spacings[min(south.abs(), (south + 1).abs())] * degree * degree
+}
+
+// A parallel is level, its meridians are evenly spaced, and its twin in the other hemisphere
+// mirrors it.
+pub proof fn parallels_are_straight_and_mirrored(map: Projection, place: Place) {
+  spec point = map.locate(place)
+  spec end = map.locate(Place { latitude: place.latitude, longitude: half_turn })
+  spec twin = map.locate(Place { latitude: -place.latitude, longitude: place.longitude })
+  claim point.y == end.y and point.x * half_turn == end.x * place.longitude
+  claim twin.x == point.x and twin.y == -point.y
 }
 
 // Whatever is further north on the globe is higher on the map.

@@ -44,6 +44,10 @@ pub fn Route.waypoints(self) -> List<Place> {
 
 // The waypoints, with their longitudes counted from the middle of the map.
 fn Route.line(self, meridian: Longitude) -> List<Place> {
+  spec places = @waypoints()
+  claim result.size == places.size
+  claim every at, place in places { result[at] == place.seen_from(meridian) }
+
   @waypoints().map(place => place.seen_from(meridian))
 }
 
