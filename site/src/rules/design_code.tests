@@ -29,3 +29,9 @@ test "a code that's damaged, or that breaks a rule, is refused" {
   expect read(robinson_with(2, [255])) is none  // A huge length.
   expect read(robinson_with(2 + 4 * 100, [0, 0, 0, 0])) is none  // A spacing of zero.
 }
+
+// People have kept links like this one, so it has to go on opening.
+test "a code of version 1 means what it always has" {
+  code = "AQAAD0JA" + "AA9CQAAPQkAAD0JA".repeat(30) + "AAehIAAHoSAAB6Eg".repeat(30)
+  expect read(code) == Design(Projection(List.filled(91, 1_000_000), List.filled(90, 500_000)))
+}

@@ -131,6 +131,20 @@ fn Projection.latitude_near(self, y: Int) -> Latitude {
   if y < 0 { -from_equator } else { from_equator }
 }
 
+pub proof fn is_settled_by_its_curves(a: Projection, b: Projection) {
+  require a.lengths == b.lengths and a.spacings == b.spacings
+  claim a == b
+
+  heights_agree(a, b, 90)
+}
+
+proof fn heights_agree(a: Projection, b: Projection, last: Int) {
+  require a.spacings == b.spacings and 0 <= last <= 90
+  claim every parallel in 0..=last { a.heights[parallel] == b.heights[parallel] }
+
+  if last > 0 { heights_agree(a, b, last - 1) }
+}
+
 // The band north of this latitude is drawn with the lengths and the spacing that the table gives
 // it.
 pub proof fn bands_follow_the_table(map: Projection, south: Int) {
