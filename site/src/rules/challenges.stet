@@ -11,6 +11,8 @@ pub table Challenge | title: Str          | goal: Str {
 }
 
 pub fn Challenge.is_met(self, map: Projection, mine: Scores) -> Bool {
+  claim if self is :fair and result { equal_area.is_equal_area(map) }
+
   match self {
     :fair => equal_area.is_equal_area(map) and mine.of(:angle) < 27.0
     :compromise => beats(mine, :robinson, :area) and beats(mine, :robinson, :angle)

@@ -24,3 +24,18 @@ test "each challenge can be met in a few pulls" {
   expect met_by(pulled(robinson, [(:length, 60, 0.1), (:spacing, 60, 0.1), (:spacing, 75, 0.2)]))
     == [:ruler]
 }
+
+test "a challenge is met a tenth inside its goal, and not by a score that's shown as the goal" {
+  map = Standard.sinusoidal.projection()
+  expect Challenge.fair.is_met(map, Scores { angle: 26.9 })
+  expect not Challenge.fair.is_met(map, Scores { angle: 26.96 })
+  expect Challenge.ruler.is_met(map, Scores { distance: 21.9 })
+  expect not Challenge.ruler.is_met(map, Scores { distance: 21.96 })
+
+  his = scores.of_standard(:robinson)
+  expect Challenge.compromise.is_met(map, his - Scores { area: 0.1, angle: 0.1 })
+  expect not Challenge.compromise.is_met(
+    map,
+    his - each(Scores { area: 0.1 }, Scores { angle: 0.1 }),
+  )
+}

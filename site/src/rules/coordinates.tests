@@ -23,3 +23,12 @@ test "Robinson's table of parallels gives his own numbers back" {
   // At 30° he has 0.9600 and 0.3720, which are scaled by 0.8487 and 1.3523.
   expect (row[0], row[1], row[4]) == ("30", "0.81475", "0.50306")
 }
+
+test "Gall and Peters' table of parallels has each of its formulas" {
+  // At 60°, the length is cos 45° and the spacing is cos 60° / cos 45°. The height is √2 sin 60°.
+  row = Listing.parallels_5.rows(Standard.gall_peters.projection())[12]
+  exact = [60.0, 0.70711, 0.70711, 2.22144, 1.22474, 1.0]
+  for column, cell in row {
+    expect (cell.to_float() else 0.0).is_near(exact[column], 0.0005)
+  }
+}

@@ -1,3 +1,4 @@
+import ./samples { jagged }
 import ./standards { Standard }
 
 fn start(standard: Standard, is_locked: Bool = false) -> Design {
@@ -13,6 +14,23 @@ test "a curve goes where it's pulled, whether or not area is locked" {
   (curve, parallel, reach) = (each(Curve.all), each(0, 15, 45, 75, 90), each(Reach.all))
   bent = design.bent(curve, parallel, 800_000, reach)
   expect reading(bent, curve, parallel).is_near(0.8, 0.005)
+}
+
+test "on any map, a length goes just where it's pulled, or stops at a third of true or at 1.5" (
+  lengths: List<u8>,
+  is_locked: Bool,
+  parallel: Parallel,
+  target: u8,
+  reach: Reach,
+) {
+  before = Design(jagged(lengths, [])).with_lock(is_locked)
+  bent = before.bent(:length, parallel, 8000 * Int(target), reach)
+  expect bent.map.lengths[parallel]
+    == (8000 * Int(target)).clamp((globe.true_length(parallel) + 2) / 3, 1_500_000)
+
+  // Its neighbors never go the other way.
+  pull = bent.map.lengths[parallel] - before.map.lengths[parallel]
+  for other, length in bent.map.lengths { expect (length - before.map.lengths[other]) * pull >= 0 }
 }
 
 test "a pull fades out at the edge of its reach" {
@@ -89,6 +107,12 @@ test "smoothing lowers a bump, and leaves a flat curve and a pointed pole alone"
   expect 1.2 < reading(bump.smoothed(), :length, 45) < 1.35
   expect start(:plate_carree).smoothed() == start(:plate_carree)
   expect start(:mollweide).smoothed().map.lengths[90] == start(:mollweide).map.lengths[90]
+}
+
+test "smoothing lowers a bump in either curve, whether or not area is locked" {
+  curve = each(Curve.all)
+  bump = start(:sinusoidal, is_locked: each(false, true)).bent(curve, 45, 1_400_000, :narrow)
+  expect 1.1 < reading(bump.smoothed(), curve, 45) < 1.35
 }
 
 type Step = bend(Curve, Parallel, i8, Reach) | raise(Parallel, i8, Reach) | lock(Bool) | smooth

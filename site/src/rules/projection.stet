@@ -41,7 +41,11 @@ pub type Projection {
 
 // A parallel keeps a third of its true length, so only a pole can shrink to a point. Any shorter,
 // and equal area would take more than `max_spacing`.
-pub fn min_length(parallel: Parallel) -> Length { true_length(parallel).ceil_div(3) }
+pub fn min_length(parallel: Parallel) -> Length {
+  claim 0 <= 3 * result - true_length(parallel) < 3
+
+  true_length(parallel).ceil_div(3)
+}
 
 // Any numbers make a projection, since those that are out of range stop at the nearest limit.
 pub fn Projection.new(lengths: [Int], spacings: [Int]) -> Projection {
