@@ -65,6 +65,5 @@ pub proof fn reads_back(written: Design) {
   claim read(write(written)) == written
 
   bytes = to_bytes(written)
-  codec.base64_round_trip(bytes, codec.base64_url_safe)
   projection.is_settled_by_its_curves(from_bytes(bytes).map, written.map)
 }

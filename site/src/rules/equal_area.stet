@@ -2,7 +2,7 @@
 //
 // The checked points lie halfway between one whole degree of latitude and the next. The area scale
 // is the same all along a parallel and in both hemispheres, so 90 of them cover the map.
-import ./globe { Band, Longitude, degree, one, true_length }
+import ./globe { Band, Longitude, Place, degree, one, true_length }
 import ./projection { Projection, max_length, min_length }
 
 pub const tolerance_percent = 1
@@ -62,18 +62,21 @@ pub proof fn drawn_cells_are_true_to_area(
 ) {
   require is_equal_area(map) and -90 <= south < 90 and west < east
 
-  spec bottom = map.point(south * degree, east).x - map.point(south * degree, west).x
-  spec top = map.point((south + 1) * degree, east).x - map.point((south + 1) * degree, west).x
-  spec height = map.point((south + 1) * degree, west).y - map.point(south * degree, west).y
+  spec south_west = map.locate(Place { latitude: south * degree, longitude: west })
+  spec south_east = map.locate(Place { latitude: south * degree, longitude: east })
+  spec north_west = map.locate(Place { latitude: (south + 1) * degree, longitude: west })
+  spec north_east = map.locate(Place { latitude: (south + 1) * degree, longitude: east })
+  spec sides = south_east.x - south_west.x + north_east.x - north_west.x
+  spec drawn = sides * (north_west.y - south_west.y)
   spec true_sides =
     (true_length(south.abs()) + true_length((south + 1).abs())) * degree * (east - west)
   spec real = true_sides * one * degree * degree
-  claim 99 * real <= 100 * (bottom + top) * height <= 101 * real
+  claim 99 * real <= 100 * drawn <= 101 * real
 
   projection.bands_follow_the_table(map, south)
   band = min(south.abs(), (south + 1).abs())
   prove is_true_to_area(map, band)
-  prove (bottom + top) * height == area_on_map(map, band) * (east - west) * degree * degree * degree
+  prove drawn == area_on_map(map, band) * (east - west) * degree * degree * degree
   prove real == area_on_globe(band) * (east - west) * degree * degree * degree
 }
 
