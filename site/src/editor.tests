@@ -1,5 +1,5 @@
 import random
-import test_tabs { BrowserTab, css, open_tab }
+import test_tabs { BrowserTab, css, open_tab, wait }
 import ./helpers { chosen_start, drag_by, link_to, reading, square_grid_tab }
 import ./rules/design { Curve }
 
@@ -121,6 +121,23 @@ test "a drag has the chosen reach, and is saved once it's let go" {
   drag_by(tab, "Spacing at 45°", half_a_spacing(tab), 0.0)
   tab.reload()
   expect reading(tab, "Spacing at 45°") == "1.50" and reading(tab, "Spacing at 60°") == "1.00"
+}
+
+test "bringing the pointer back in one drag brings a locked map back exactly" {
+  tab = open_tab("/")
+  tab.click("Equal Earth")
+  tab.click("Lock equal area")
+  wait(1s)
+  plot = tab.bounding_box(css(".plot.spacing"))
+  grip = tab.bounding_box("Spacing at 75°")
+  (x, y) = (grip.x + grip.width / 2.0 - plot.x, grip.y + grip.height / 2.0 - plot.y)
+  tab.point_at(css(".plot.spacing"), x, y)
+  tab.pointer_down()
+  tab.point_at(css(".plot.spacing"), x + 40.0, y)
+  expect chosen_start(tab).is_empty()
+  tab.point_at(css(".plot.spacing"), x, y)
+  tab.pointer_up()
+  expect chosen_start(tab) == ["Equal Earth"]
 }
 
 test "a height has the chosen reach too" {

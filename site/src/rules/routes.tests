@@ -54,6 +54,9 @@ test "a route that goes nowhere, or to the far side of the globe, is still a rou
   expect route((5, 5), (5, 5)).legs(0) == [Leg { from: Place.at(5, 5), to: Place.at(5, 5) }]
   opposite = route((30, 20), (-30, -160))
   expect opposite.is_antipodal() and opposite.waypoints().last() == Place.at(-30, -160)
+
+  // That's due north.
+  expect opposite.waypoints()[1] == Place { latitude: 30_87, longitude: 20_00 }
   expect not route((30, 20), (-30, -159)).is_antipodal()
 }
 
