@@ -13,7 +13,7 @@ has only been tried in Chromium.
 
 - **Start from** one of seven standard projections, and drag the **length** and **spacing** curves.
   On the map, the round handles set a parallel's length and the diamonds set its height. *Reach* is
-  how far along the curve a pull is felt.
+  how far along the curve a pull is felt: 15°, 35° or 70° each way.
 - **Lock equal area,** and whichever curve you drag, the other follows.
 - **Read the distortion** from the ellipses, the shading and the three scores. Point at the map, and
   a globe turns to show that place as it really is.
@@ -30,26 +30,45 @@ rules below are exact.
 
 **The map never folds.** It's proved that on every projection the page can hold, whatever is further
 north is higher up, and whatever is further east of the map's middle is further right along its
-parallel. Two places share a point only if they're the same pole. Turning those points into pixels
+parallel. Two places share a point only if they're the same pole. It's also proved that parallels
+are level and evenly divided, and that the south mirrors the north. Turning those points into pixels
 is only tested, and two parallels can be closer together than a pixel.
 
 **The equal-area label has to be earned.** The page checks the middle of each of the 90 bands
 between whole degrees, which stands for all its longitudes and both hemispheres. It's proved that
 the verdict is "equal area" exactly when every band is within 1% of its true area, and that the
-count of failures is right. The table of cosines that gives the true areas is only tested, and so
-is showing the verdict.
+count of failures is right. It's proved too that the map's points then enclose that area between any
+two meridians, and that a band is classed as "true" for the shading just when it passes. A band's
+true area is taken from a table of the cosines at its two sides, which is only tested. So is showing
+the verdict and the shading, on maps that pass or fail by a millionth.
 
-**The lock holds.** It's proved that a locked design always passes that check, that bending never
-turns the lock off, and that locking keeps the lengths. Without the lock, it's proved that bending
-one curve leaves the other alone. That a curve goes where it's pulled is only tested.
+**The lock holds.** It's proved that a locked design always passes that check, that bending and
+smoothing never turn the lock off, and that locking keeps the lengths. Without the lock, it's proved
+that moving any handle leaves the other curve alone. That a curve goes where it's pulled is only
+tested, and so is passing the page's drags and keys on to those rules.
 
-**A route is split at the edge.** It's proved that no stroke of a route spans more than half the
-world's longitudes. It's also proved that splitting a line drops none of its points, and only breaks
-it from one edge to the same latitude on the other. That those points follow the great circle is
-only tested, and so is drawing the strokes.
+**A pull stays within its reach.** It's proved that moving a handle changes no length and no spacing
+that's further off than the reach, whether or not area is locked. A height handle pulls the spacing
+8° below it, so its reach is counted from there. Heights add up the spacings, so the parallels
+beyond a pull still move up or down together. What happens inside the reach is only tested.
 
-The rest is only tested: the standards, against their published coordinates; the ellipses, scores
-and distances, against worked answers; and the handlers, the export, saving and links, by page tests.
+**A route is split at the edge.** It's proved that a route's strokes start at one pin, reach each of
+its points in turn, and end at the other pin, and that none spans more than half the world's
+longitudes. They only break from one edge to the same latitude on the other, where the step between
+two points meets it, and a route counts as split just when they do. That those points follow the
+great circle is only tested. So is drawing the strokes and the pins, and what the card says.
+
+**A link or a saved design opens exactly as it was.** It's proved that every design's code reads
+back as that design, lock included. A code that's been made up can't get round the rules above.
+Putting the code in the address or the browser's storage, and fetching it again, is only tested.
+
+The rest is only tested: the standards, against their published coordinates; the ellipses, scores,
+challenges and distances, against worked answers; Undo, Redo and what's saved, against a plain list
+of designs; and the other handlers and the export, by page tests.
+
+The proofs are about calls that return. It's proved that finding a place's point can't panic.
+Elsewhere, any sum or index that the compiler couldn't prove safe is checked as the page runs, and
+that tracing a route comes to an end is only tested.
 
 ## What was decided
 
@@ -58,6 +77,13 @@ and distances, against worked answers; and the handlers, the export, saving and 
   an area error, and doesn't get the label.
 - A length runs from a third of the parallel's true length up to 1.5, and a spacing up to 3. So
   Mercator is only Mercator up to 70°, and its scores are those of the capped map.
+- Pulling a handle back isn't an Undo. Its neighbors slow down as they near a limit, so they don't
+  retrace their steps. That shows most near a flat pole with the lock on, where a little spacing is
+  worth a lot of length: on Equal Earth with Medium reach, Right and then Left on "Spacing at 75°"
+  takes the pole's length from 0.51 to 0.34. Within one drag, bringing the pointer back does bring
+  the map back.
+- A route between opposite ends of the globe sets off north. Its card says that it's one of many,
+  and not whether it's split.
 - The scores are means over the globe, weighted by area. For area and distance, half the true size
   and twice it are both 100% out, and distance is the mean for the ellipse's two axes. The angle
   error is Tissot's ω.
