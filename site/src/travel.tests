@@ -1,6 +1,7 @@
 import test_tabs { BrowserTab, css, open_blank_tab, open_tab, role, wait }
 import ./drawing/paths { Pixel }
-import ./helpers { drag_by, drawn_lines, is_at, placed_at, pull, square_grid_tab }
+import ./helpers { drag_by, drawn_lines, is_at, link_to, placed_at, pull, square_grid_tab }
+import ./rules/projection { Projection }
 
 with test_tabs
 
@@ -102,6 +103,13 @@ test "a card measures the straight line on the map as it's been bent, or says th
   // The equator now ends where 54° was. The line from E to F crosses it inside that, until it's
   // moved 85° to the right.
   expect tab.has_text(css(".card-third .detour"), " km")
+  tab.type("Central meridian", "-85")
+  expect tab.texts(css(".card-third .detour")) == ["leaves the map"]
+}
+
+test "a straight line leaves the map even by a notch that's only at the equator" {
+  lengths = List.filled_by(91, parallel => if parallel == 0 { 500_000 } else { 1_000_000 })
+  tab = open_tab(link_to(Projection(lengths, List.filled(90, 1_000_000))))
   tab.type("Central meridian", "-85")
   expect tab.texts(css(".card-third .detour")) == ["leaves the map"]
 }
