@@ -95,6 +95,14 @@ test "every stroke lies on its route's great circle, in the south as in the nort
   }
 }
 
+test "between pins that are close together, the straight line is hardly a detour" {
+  tab = square_grid_tab()
+  for _ in 0..16 { tab.press_in(css(".pin-b"), "shift+left") }
+  for key in ["right", "up", "up", "up", "up"] { tab.press(key) }
+  expect tab.texts(css(".card-first .ends")) == ["42°N, 78°W → 44°N, 75°W"]
+  expect tab.texts(css(".card-first b")) == ["330 km", "330 km"]
+}
+
 test "a card measures the straight line on the map as it's been bent, or says that it leaves it" {
   tab = square_grid_tab()
   tab.click("Narrow")
