@@ -1,4 +1,5 @@
 import ./globe { degree }
+import ./samples { jagged }
 import ./standards { Standard }
 
 fn route(from: (Int, Int), to: (Int, Int)) -> Route {
@@ -91,4 +92,91 @@ test "a straight line may leave a map that has a waist, but not one that it runs
   expect route((40, 170), (-40, 170)).straight_km(waisted, 0) is none
   expect route((40, 180), (-40, 180)).straight_km(Standard.mercator.projection(), 0) is not none
   expect route((89, 180), (0, 180)).straight_km(Standard.mollweide.projection(), 0) is not none
+}
+
+// A route between whole degrees, as pins are. The scale makes short ones as likely as long ones.
+fn pinned(from: Place, north: i8, east: i8, scale: Scale) -> Route {
+  start = Place.snapped(from.latitude, from.longitude)
+  end = Place.snapped(start.latitude + scale.unit * north, start.longitude + 2 * scale.unit * east)
+  Route { from: start, to: end }
+}
+
+table Scale | unit: Int {
+  nearby    | 3
+  regional  | 20
+  worldwide | 140
+}
+
+// A straight line on Mercator's map is a rhumb line, whose length navigators have a formula for.
+fn rhumb_km(trip: Route) -> F64 {
+  (from, to) = (globe.radians(trip.from.latitude), globe.radians(trip.to.latitude))
+  shrink = if from == to {
+    from.cos()
+  } else {
+    (to - from) / (to.tan().asinh() - from.tan().asinh())
+  }
+
+  6371.0 * (to - from).hypot(shrink * globe.radians(trip.to.longitude - trip.from.longitude))
+}
+
+test "on Mercator's map, a straight line of any length is as long as the rhumb line" (
+  from: Place,
+  north: i8,
+  east: i8,
+  scale: Scale,
+) {
+  trip = pinned(from, north, east, scale)
+  if max(trip.from.latitude.abs(), trip.to.latitude.abs()) > 70 * degree { return }
+  km = trip.straight_km(Standard.mercator.projection(), 0) else panic("the map is a rectangle")
+  expect km.is_near(rhumb_km(trip), 1.0)
+}
+
+// Where the straight line on the map crosses each hundredth of a degree of latitude, as a latitude
+// and a longitude in radians.
+fn crossings(trip: Route, map: Projection) -> List<(F64, F64)> {
+  (start, end) = (map.locate(trip.from), map.locate(trip.to))
+  (south, north) =
+    (min(trip.from.latitude, trip.to.latitude), max(trip.from.latitude, trip.to.latitude))
+  List.filled_by(north - south + 1, step => {
+    edge = map.locate(Place { latitude: south + step, longitude: 180_00 })
+    x = F64(start.x) + F64(end.x - start.x) * F64(edge.y - start.y) / F64(end.y - start.y)
+    (globe.radians(south + step), pi * x / F64(edge.x))
+  })
+}
+
+fn haversine_km(from: (F64, F64), to: (F64, F64)) -> F64 {
+  up = ((to.0 - from.0) / 2.0).sin().powi(2)
+  across = from.0.cos() * to.0.cos() * ((to.1 - from.1) / 2.0).sin().powi(2)
+  2.0 * 6371.0 * (up + across).sqrt().asin()
+}
+
+// How far outside the map a crossing is, in radii. A two-hundredth is under a pixel.
+fn overshoot(map: Projection, point: (F64, F64)) -> F64 {
+  width = map.width_at(globe.from_degrees(point.0.to_degrees()))
+  (point.1.abs() - pi) * globe.from_millionths(width) / F64(degree)
+}
+
+test "on any map, a sloping line is as long as its many short parts, unless one is off the map" (
+  standard: Standard?,
+  lengths: List<u8>,
+  spacings: List<u8>,
+  from: Place,
+  north: i8,
+  east: i8,
+  scale: Scale,
+) {
+  map = standard?.projection() else jagged(lengths, spacings)
+  trip = pinned(from, north, east, scale)
+  if trip.from.latitude == trip.to.latitude { return }
+  points = crossings(trip, map)
+  worst = points.map(point => overshoot(map, point)).max() else panic("a line has two ends")
+  if worst > 0.005 { expect trip.straight_km(map, 0) is none }
+  if worst > 1e-9 { return }
+
+  var exact = 0.0
+  for at in 1..points.size { exact += haversine_km(points[at - 1], points[at]) }
+
+  // A card rounds to the nearest 10 km.
+  km = trip.straight_km(map, 0) else panic("the line stays on the map")
+  expect km.is_near(exact, 5.0)
 }
