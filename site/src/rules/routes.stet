@@ -1,7 +1,7 @@
 // The shortest way between two places, which is an arc of a great circle.
 import math { pi }
 import ./edge { Leg }
-import ./globe { Longitude, Place }
+import ./globe { Latitude, Longitude, Place, degree }
 import ./projection { Point, Projection }
 import ./sphere { Vector }
 
@@ -74,22 +74,52 @@ pub fn Route.is_split(self, meridian: Longitude) -> Bool {
   edge.is_split(@legs(meridian))
 }
 
-const straight_steps = 400
+// A straight line is measured at every tenth of a degree, which takes in each corner of the map's
+// outline. Where the outline turns in or out steeply, it's at every hundredth.
+fn is_measured(map: Projection, latitude: Latitude) -> Bool {
+  if latitude % (degree / 10) == 0 { return true }
+  band = latitude.abs() / degree
+  (near, far) = (map.lengths[band], map.lengths[band + 1])
+  10 * (far - near).abs() > min(near, far)
+}
 
 // How far someone would really go by following a straight line on the map. It's none if that line
 // leaves the map.
 pub fn Route.straight_km(self, map: Projection, meridian: Longitude) -> F64? {
-  var here = @from.seen_from(meridian), total = 0.0
-  (start, end) = (map.locate(here), map.locate(@to.seen_from(meridian)))
-  for step in 1..=straight_steps {
-    next = try map.place_at(Point {
-      x: start.x + (end.x - start.x) / straight_steps * step,
-      y: start.y + (end.y - start.y) / straight_steps * step,
-    })
-
-    total += sphere.arc(here, next)
+  ends = [@from.seen_from(meridian), @to.seen_from(meridian)].sorted_by(end => end.latitude)
+  (south, north) = (ends[0], ends[1])
+  var here = Position.at(south), total = 0.0
+  for latitude in south.latitude + 1..north.latitude {
+    if not is_measured(map, latitude) { continue }
+    next = try line_crossing(map, south, north, latitude)
+    total += here.step_to(next)
     here = next
   }
 
-  total * radius_km
+  (total + here.step_to(Position.at(north))) * radius_km
+}
+
+// A position in radians. Rounded to a `Place`, a short line's steps would make a staircase.
+data Position { latitude: F64, longitude: F64 }
+
+fn Position.at(place: Place) -> Position {
+  Position { latitude: globe.radians(place.latitude), longitude: globe.radians(place.longitude) }
+}
+
+// The distance in radii to a position at nearly the same latitude, going along the parallel.
+fn Position.step_to(self, next: Position) -> F64 {
+  shrink = ((@latitude + next.latitude) / 2.0).cos()
+  (next.latitude - @latitude).hypot(shrink * (next.longitude - @longitude))
+}
+
+// Where the straight line between two places meets a latitude that's between theirs. It's none if
+// that's off the map.
+fn line_crossing(map: Projection, south: Place, north: Place, latitude: Latitude) -> Position? {
+  (start, end, y) = (map.locate(south), map.locate(north), map.height_at(latitude))
+  x = F64(start.x) + F64(end.x - start.x) * F64(y - start.y) / F64(end.y - start.y)
+  if map.place_at(Point { x: x.to_int_clamped(), y }) is none { return none }
+
+  // A line that runs along the edge may be a hair outside it.
+  longitude = (x / F64(map.width_at(latitude) * degree)).clamp(-180.0, 180.0)
+  Position { latitude: globe.radians(latitude), longitude: longitude.to_radians() }
 }

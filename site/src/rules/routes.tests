@@ -1,4 +1,3 @@
-import ./globe { degree }
 import ./samples { jagged }
 import ./standards { Standard }
 
@@ -128,32 +127,37 @@ test "on Mercator's map, a straight line of any length is as long as the rhumb l
   trip = pinned(from, north, east, scale)
   if max(trip.from.latitude.abs(), trip.to.latitude.abs()) > 70 * degree { return }
   km = trip.straight_km(Standard.mercator.projection(), 0) else panic("the map is a rectangle")
-  expect km.is_near(rhumb_km(trip), 1.0)
+
+  // The table is straight within each degree, which the formula isn't. At 70° that's worth 0.02%.
+  expect km.is_near(rhumb_km(trip), km * 0.0002)
 }
 
-// Where the straight line on the map crosses each hundredth of a degree of latitude, as a latitude
-// and a longitude in radians.
-fn crossings(trip: Route, map: Projection) -> List<(F64, F64)> {
-  (start, end) = (map.locate(trip.from), map.locate(trip.to))
-  (south, north) =
-    (min(trip.from.latitude, trip.to.latitude), max(trip.from.latitude, trip.to.latitude))
-  List.filled_by(north - south + 1, step => {
-    edge = map.locate(Place { latitude: south + step, longitude: 180_00 })
-    x = F64(start.x) + F64(end.x - start.x) * F64(edge.y - start.y) / F64(end.y - start.y)
-    (globe.radians(south + step), pi * x / F64(edge.x))
+// A point of a straight line on the map. `overshoot` is how far outside the map it is, in radii.
+data Waymark { latitude: F64, longitude: F64, overshoot: F64 }
+
+// Many points along a sloping line, among which are all those on a whole parallel. They're found
+// from the projection's table alone.
+fn waymarks(trip: Route, map: Projection) -> List<Waymark> {
+  (start, end) = (map.locate(trip.from).in_radii(), map.locate(trip.to).in_radii())
+  south = min(trip.from.latitude, trip.to.latitude)
+  bands = (trip.to.latitude - trip.from.latitude).abs() / degree
+  parts = 100 + 10_000 / bands
+  List.filled_by(bands * parts + 1, step => {
+    band = min(step / parts, bands - 1)
+    share = F64(step - band * parts) / F64(parts)
+    below = map.point(south + band * degree, 180_00).in_radii()
+    above = map.point(south + (band + 1) * degree, 180_00).in_radii()
+    (edge, y) = (below.0 + (above.0 - below.0) * share, below.1 + (above.1 - below.1) * share)
+    x = start.0 + (end.0 - start.0) * (y - start.1) / (end.1 - start.1)
+    latitude = globe.radians(south) + (F64(band) + share).to_radians()
+    Waymark { latitude, longitude: pi * x / edge, overshoot: x.abs() - edge }
   })
 }
 
-fn haversine_km(from: (F64, F64), to: (F64, F64)) -> F64 {
-  up = ((to.0 - from.0) / 2.0).sin().powi(2)
-  across = from.0.cos() * to.0.cos() * ((to.1 - from.1) / 2.0).sin().powi(2)
-  2.0 * 6371.0 * (up + across).sqrt().asin()
-}
-
-// How far outside the map a crossing is, in radii. A two-hundredth is under a pixel.
-fn overshoot(map: Projection, point: (F64, F64)) -> F64 {
-  width = map.width_at(globe.from_degrees(point.0.to_degrees()))
-  (point.1.abs() - pi) * globe.from_millionths(width) / F64(degree)
+fn haversine_km(from: Waymark, to: Waymark) -> F64 {
+  up = ((to.latitude - from.latitude) / 2.0).sin().powi(2)
+  across = ((to.longitude - from.longitude) / 2.0).sin().powi(2)
+  2.0 * 6371.0 * (up + from.latitude.cos() * to.latitude.cos() * across).sqrt().asin()
 }
 
 test "on any map, a sloping line is as long as its many short parts, unless one is off the map" (
@@ -168,15 +172,18 @@ test "on any map, a sloping line is as long as its many short parts, unless one 
   map = standard?.projection() else jagged(lengths, spacings)
   trip = pinned(from, north, east, scale)
   if trip.from.latitude == trip.to.latitude { return }
-  points = crossings(trip, map)
-  worst = points.map(point => overshoot(map, point)).max() else panic("a line has two ends")
+  marks = waymarks(trip, map)
+
+  // A line that's outside by less than a pixel may count either way.
+  worst = marks.map(mark => mark.overshoot).max() else panic("a line has two ends")
   if worst > 0.005 { expect trip.straight_km(map, 0) is none }
   if worst > 1e-9 { return }
 
   var exact = 0.0
-  for at in 1..points.size { exact += haversine_km(points[at - 1], points[at]) }
+  for at in 1..marks.size { exact += haversine_km(marks[at - 1], marks[at]) }
 
-  // A card rounds to the nearest 10 km.
+  // On a jagged map a line can swing right across in half a step. At 89°, the parallels that far
+  // apart differ in length by 0.5%.
   km = trip.straight_km(map, 0) else panic("the line stays on the map")
-  expect km.is_near(exact, 5.0)
+  expect km.is_near(exact, if standard is none { exact * 0.005 } else { 1.0 })
 }
