@@ -42,6 +42,27 @@ test "a link opens its design, and Undo or a reload brings one's own back" {
   expect chosen_start(tab) == ["Plate carrée"]
 }
 
+test "going back and forth to a link, or undoing a change to it, leaves one's own design saved" {
+  link = friends_link()
+  square_grid_tab().close()
+  tab = open_tab(link)
+  for button in each(["Undo", "Redo"], ["Mercator", "Undo"]) { tab.click(button) }
+  expect shows_lambert(tab)
+  tab.close()
+  expect chosen_start(open_tab("/")) == ["Plate carrée"]
+}
+
+test "leaving a link by Undo doesn't save an old design over another tab's newer one" {
+  link = friends_link()
+  working = square_grid_tab()
+  looking = open_tab(link)
+  working.click("Mollweide")
+  working.close()
+  looking.click("Undo")
+  looking.close()
+  expect chosen_start(open_tab("/")) == ["Mollweide"]
+}
+
 test "changes to a design from a link survive a reload" {
   tab = open_tab(friends_link())
   tab.press_in("Length at 0°", "shift+left")
