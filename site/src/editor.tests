@@ -36,80 +36,110 @@ fn random_step(edit dice: random.Rng) -> Step {
   }
 }
 
-// The designs that Undo and Redo go through, which of them is showing, and what a reload opens.
-data Model { designs: List<Design>, at: Int = 0, kept: Design }
+data Entry { design: Design, is_from_link: Bool = false }
 
-fn Model.now(self) -> Design { @designs[@at] }
+// The designs that a tab's Undo and Redo go through, and which of them is showing.
+data Model { entries: List<Entry>, at: Int = 0 }
 
-fn Model.show(edit self, next: Design) {
-  if next == @now() { return }
-  @designs.truncate(@at + 1)
-  @designs.push(next)
+fn Model.new(design: Design) -> Model { Model { entries: [Entry { design }] } }
+fn Model.now(self) -> Design { @entries[@at].design }
+
+// A link has only been looked at, so the student's own work is the last design that isn't one.
+fn Model.own(self) -> Design {
+  last = @entries[..=@at].last_where(entry => not entry.is_from_link)
+  last?.design else panic("a tab starts with its own design")
+}
+
+fn Model.show(edit self, next: Entry) {
+  if next.design == @now() { return }
+  @entries.truncate(@at + 1)
+  @entries.push(next)
   @at += 1
 }
 
-fn Model.change(edit self, next: Design) {
-  if next != @now() { @kept = next }
-  @show(next)
+// `kept` is what the next visit opens with, which all tabs share.
+fn Model.change(edit self, next: Design, edit kept: Design) {
+  if next != @now() { kept = next }
+  @show(Entry { design: next })
 }
 
-fn Model.travel(edit self, steps: Int) {
-  if not 0 <= @at + steps < @designs.size { return }
+fn Model.travel(edit self, steps: Int, edit kept: Design) {
+  if not 0 <= @at + steps < @entries.size { return }
+  before = @own()
   @at += steps
-  @kept = @now()
+  if @own() != before { kept = @own() }
 }
 
-fn take_step(tab: BrowserTab, edit model: Model, step: Step) {
+fn take_step(tab: BrowserTab, edit model: Model, edit kept: Design, step: Step) {
   now = model.now()
   match step {
     :start(choice) => {
       tab.click(css(".starts button", text: choice.title))
-      model.change(Design(choice.projection(), wants_lock: now.is_locked))
+      model.change(Design(choice.projection(), wants_lock: now.is_locked), edit kept)
     }
     :nudge(curve, is_up) => {
       tab.press_in("{curve.title} at 45°", if is_up { "shift+right" } else { "shift+left" })
-      model.change(Handle.on_curve(curve, 45).moved(now, if is_up { 0.1 } else { -0.1 }, :medium))
+      offset = if is_up { 0.1 } else { -0.1 }
+      model.change(Handle.on_curve(curve, 45).moved(now, offset, :medium), edit kept)
     }
     :flip_lock => {
       tab.click("Lock equal area")
-      model.change(now.with_lock(not now.is_locked))
+      model.change(now.with_lock(not now.is_locked), edit kept)
     }
     :smooth => {
       tab.click("Smooth")
-      model.change(now.smoothed())
+      model.change(now.smoothed(), edit kept)
     }
     :link(choice) => {
       tab.visit(link_to(choice.projection()))
-      model.show(Design(choice.projection()))
+      model.show(Entry { design: Design(choice.projection()), is_from_link: true })
     }
     :undo => {
       tab.press_in("Smooth", "ctrl+z")
-      model.travel(-1)
+      model.travel(-1, edit kept)
     }
     :redo => {
       tab.press_in("Smooth", "ctrl+shift+z")
-      model.travel(1)
+      model.travel(1, edit kept)
     }
     :reload => {
       tab.reload()
-      model = Model { designs: [model.kept], kept: model.kept }
+      model = Model(kept)
     }
+  }
+}
+
+fn in_storage(tab: BrowserTab) -> Design? {
+  design_code.read((try tab.stored(:local, "bend-a-world-map.design")).replace(`"`, ""))
+}
+
+// Each step is taken in one of the tabs, at random.
+fn expect_session_to_match_model(tab_count: Int, seed: Int) {
+  first = Design(Standard.robinson.projection())
+  tabs = List.filled_by(tab_count, _ => open_tab("/"))
+  var models = List.filled(tab_count, Model(first)), kept = copy first
+  var dice = random.new(u64(seed))
+  for _ in 0..40 {
+    which = if tab_count == 1 { 0 } else { dice.below(tab_count) }
+    tab = tabs[which]
+    edit model = models[which]
+    take_step(tab, edit model, edit kept, random_step(edit dice))
+    expect shown(tab) == model.now()
+    expect (in_storage(tab) else first) == kept
+    expect tab.is_checked("Lock equal area") == model.now().is_locked
+    expect tab.is_disabled("Undo") == (model.at == 0)
+    expect tab.is_disabled("Redo") == (model.at == model.entries.size - 1)
   }
 }
 
 test "changes, links, Undo, Redo and reloads agree with a plain list of designs" {
   set_time_limit(120s)
-  tab = open_tab("/")
-  first = Design(Standard.robinson.projection())
-  var model = Model { designs: [first], kept: first }
-  var dice = random.new(u64(each(0..6)))
-  for _ in 0..40 {
-    take_step(tab, edit model, random_step(edit dice))
-    expect shown(tab) == model.now()
-    expect tab.is_checked("Lock equal area") == model.now().is_locked
-    expect tab.is_disabled("Undo") == (model.at == 0)
-    expect tab.is_disabled("Redo") == (model.at == model.designs.size - 1)
-  }
+  expect_session_to_match_model(1, each(0..6))
+}
+
+test "two tabs that take turns agree with a list of designs each" {
+  set_time_limit(120s)
+  expect_session_to_match_model(2, each(6..10))
 }
 
 // The spacing plot runs from 0 to 3.
