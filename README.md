@@ -89,7 +89,8 @@ that tracing a route comes to an end is only tested.
   error is Tissot's ω.
 - Choosing a standard that isn't equal-area turns the lock off.
 - The browser keeps the projection, but not the pins or the view. Each tab has its own, and the last
-  one to change is what's kept. Opening a link doesn't replace it until you make a change.
+  one to change is what's kept. Opening a link doesn't replace it until you make a change, and
+  undoing that change puts it back. Going to and from a link by Undo and Redo isn't a change.
 
 ## The code
 

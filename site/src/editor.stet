@@ -13,13 +13,20 @@ import ./rules/standards { Standard }
 // Each move bends `before` afresh, so bringing the pointer back brings the design back.
 pub data Drag { handle: Handle, pointer: Int, origin: Pixel, before: Design }
 
+// What Undo and Redo bring back.
+data Version { shown: Design, own: Design }
+
 // Each tab has its own design, and the one that changed last is what the next visit opens with.
 live saved = storage.slot<Text>("bend-a-world-map.design", "")
 
-pub var current = design_code.read(@saved.value) else Design(Standard.robinson.projection())
+// The student's latest design, which is the one to save. It's also the one that's showing, except
+// during a drag and while a link is being looked at.
+var own = design_code.read(@saved.value) else Design(Standard.robinson.projection())
+
+pub var current = @own
 pub var reach = Reach.medium
 pub var drag: Drag? = none
-var history = undo.History<Design>.new(max_steps: 200)
+var history = undo.History<Version>.new(max_steps: 200)
 
 pub live standard = standards.matching(@current.map)
 pub live score = scores.score(@current.map)
@@ -60,8 +67,8 @@ fn change_to(next: Design) {
 
 fn keep_step(before: Design) {
   if before == @current { return }
-  @history.record(before)
-  save()
+  @history.record(Version { shown: before, own: @own })
+  save(@current)
   announce_challenges(before)
 }
 
@@ -75,23 +82,35 @@ fn announce_challenges(before: Design) {
   }
 }
 
-fn save() { @saved.set(design_code.write(@current)) }
+fn save(design: Design) {
+  @own = design
+  @saved.set(design_code.write(design))
+}
 
 // Looking at someone else's design doesn't replace the saved one, until it's changed.
 pub fn open_shared(shared: Design) {
   finish_drag()
-  if shared != @current { @history.record(@current) }
+  if shared != @current { @history.record(Version { shown: @current, own: @own }) }
   @current = shared
 }
 
 pub fn undo_step() {
   finish_drag()
-  if @history.undo(edit @current) { save() }
+  var version = Version { shown: @current, own: @own }
+  if @history.undo(edit version) { restore(version) }
 }
 
 pub fn redo_step() {
   finish_drag()
-  if @history.redo(edit @current) { save() }
+  var version = Version { shown: @current, own: @own }
+  if @history.redo(edit version) { restore(version) }
+}
+
+// A step to or from a link changes nothing of the student's, so it mustn't be saved over what
+// another tab has done since.
+fn restore(version: Version) {
+  @current = version.shown
+  if version.own != @own { save(version.own) }
 }
 
 // Only one handle is held at a time, so a second finger does nothing.
