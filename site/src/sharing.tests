@@ -93,3 +93,14 @@ test "two tabs keep their own designs, and the last change is the one that's sav
   first.click("Lock equal area")
   expect chosen_start(second) == ["Mollweide"] and shows_lambert(open_tab("/"))
 }
+
+test "a tab that's reloaded still has its own design, whatever another tab has saved since" {
+  first = square_grid_tab()
+
+  // The design may have been made in this tab, or on an earlier visit.
+  working = if each(true, false) { first } else { open_tab("/") }
+  open_tab("/").click("Mollweide")
+  working.reload()
+  expect chosen_start(working) == ["Plate carrée"]
+  expect chosen_start(open_tab("/")) == ["Mollweide"]
+}
