@@ -104,7 +104,7 @@ fn take_step(tab: BrowserTab, edit model: Model, edit kept: Design, step: Step) 
     }
     :reload => {
       tab.reload()
-      model = Model(kept)
+      model = Model(model.own())
     }
   }
 }
