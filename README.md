@@ -88,9 +88,10 @@ that tracing a route comes to an end is only tested.
   and twice it are both 100% out, and distance is the mean for the ellipse's two axes. The angle
   error is Tissot's ω.
 - Choosing a standard that isn't equal-area turns the lock off.
-- The browser keeps the projection, but not the pins or the view. Each tab has its own, and the last
-  one to change is what's kept. Opening a link doesn't replace it until you make a change, and
-  undoing that change puts it back. Going to and from a link by Undo and Redo isn't a change.
+- The browser keeps the projection, but not the pins, the view or the steps to undo. Each tab has
+  its own, which outlasts a reload, and the last one to change is what a new tab opens with. Opening
+  a link doesn't replace it until you make a change, and undoing that change puts it back. Going to
+  and from a link by Undo and Redo isn't a change.
 
 ## The code
 

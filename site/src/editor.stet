@@ -16,12 +16,18 @@ pub data Drag { handle: Handle, pointer: Int, origin: Pixel, before: Design }
 // What Undo and Redo bring back.
 data Version { shown: Design, own: Design }
 
-// Each tab has its own design, and the one that changed last is what the next visit opens with.
+// Each tab keeps its own design for a reload, and the one that changed last is what the next visit
+// opens with. One notice is enough for a browser that can't save.
 live saved = storage.slot<Text>("bend-a-world-map.design", "")
+
+live saved_for_tab =
+  storage.slot<Text>("bend-a-world-map.tab-design", "", area: :session, shows_notice: false)
 
 // The student's latest design, which is the one to save. It's also the one that's showing, except
 // during a drag and while a link is being looked at.
-var own = design_code.read(@saved.value) else Design(Standard.robinson.projection())
+var own = design_code.read(@saved_for_tab.value)
+  else design_code.read(@saved.value)
+  else Design(Standard.robinson.projection())
 
 pub var current = @own
 pub var reach = Reach.medium
@@ -32,6 +38,13 @@ pub live standard = standards.matching(@current.map)
 pub live score = scores.score(@current.map)
 pub live can_undo = @history.can_undo()
 pub live can_redo = @history.can_redo()
+
+// This also runs as the page opens, since another tab may replace the design that it opened with.
+task save_for_reload {
+  restart on @own
+
+  @saved_for_tab.set(design_code.write(@own))
+}
 
 pub fn set_reach(choice: Reach) { @reach = choice }
 

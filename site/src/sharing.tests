@@ -78,9 +78,15 @@ test "a link that was cut short is reported, and changes nothing" {
   expect chosen_start(tab) == ["Plate carrée"]
 }
 
-test "damaged storage gives way to Robinson's projection" {
+test "a tab's damaged design gives way to the saved one, and that to Robinson's projection" {
   tab = square_grid_tab()
-  tab.store(:local, "bend-a-world-map.design", each(`"AAAA"`, "[1, 2"))
+  damaged = each(`"AAAA"`, "[1, 2")
+  tab.store(:session, "bend-a-world-map.tab-design", damaged)
+  tab.reload()
+  expect chosen_start(tab) == ["Plate carrée"]
+
+  tab.store(:session, "bend-a-world-map.tab-design", damaged)
+  tab.store(:local, "bend-a-world-map.design", damaged)
   tab.reload()
   expect chosen_start(tab) == ["Robinson"]
 }
