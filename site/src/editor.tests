@@ -170,6 +170,16 @@ test "bringing the pointer back in one drag brings a locked map back exactly" {
   expect chosen_start(tab) == ["Equal Earth"]
 }
 
+test "one arrow key and then its opposite bring a locked map back exactly" {
+  tab = open_tab("/")
+  tab.click("Equal Earth")
+  tab.click("Lock equal area")
+  tab.press_in("Spacing at 75°", "right")
+  expect chosen_start(tab).is_empty()
+  tab.press("left")
+  expect reading(tab, "Length at 90°") == "0.51" and chosen_start(tab) == ["Equal Earth"]
+}
+
 test "a height has the chosen reach too" {
   (choice, is_felt) = each(("Narrow", false), ("Wide", true))
   tab = square_grid_tab()
