@@ -180,6 +180,42 @@ test "one arrow key and then its opposite bring a locked map back exactly" {
   expect reading(tab, "Length at 90°") == "0.51" and chosen_start(tab) == ["Equal Earth"]
 }
 
+fn random_handle(edit dice: random.Rng) -> Handle {
+  if dice.below(4) == 0 { return :height(30 + 30 * dice.below(3)) }
+  :on_curve(Curve.all[dice.below(2)], 15 * dice.below(7))
+}
+
+const arrow_keys: List<(Text, Int)> = [
+  ("right", 1), ("left", -1), ("shift+up", 10), ("shift+down", -10),
+]
+
+test "any run of arrow keys on a handle leaves the map that one drag as far would" {
+  set_time_limit(120s)
+  start = each(Standard.all)
+  var dice = random.new(u64(Int(start)))
+  var design = Design(start.projection()).with_lock(dice.below(3) > 0)
+  tab = open_tab("/#{design_code.write(design)}")
+  for chosen in Reach.all {
+    handle = random_handle(edit dice)
+    label = handle.title() + if handle is :height(_) { ", on the map" } else { "" }
+    tab.click(chosen.title)
+    var dragged = copy design, steps = 0
+    for _ in 0..6 {
+      (key, more) = arrow_keys[dice.below(arrow_keys.size)]
+      offset = F64(steps + more) / 100.0
+      next = handle.moved(design, offset, chosen)
+
+      // Past a limit a pointer runs on alone, and a key has nothing to match that.
+      if not handle.value(next.map).is_near(handle.value(design.map) + offset, 0.002) { continue }
+      tab.press_in(label, key)
+      (dragged, steps) = (next, steps + more)
+      expect in_storage(tab) == dragged
+    }
+
+    design = dragged
+  }
+}
+
 test "a height has the chosen reach too" {
   (choice, is_felt) = each(("Narrow", false), ("Wide", true))
   tab = square_grid_tab()
