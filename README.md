@@ -77,11 +77,11 @@ that tracing a route comes to an end is only tested.
   an area error, and doesn't get the label.
 - A length runs from a third of the parallel's true length up to 1.5, and a spacing up to 3. So
   Mercator is only Mercator up to 70°, and its scores are those of the capped map.
-- Pulling a handle back isn't an Undo. Its neighbors slow down as they near a limit, so they don't
-  retrace their steps. That shows most near a flat pole with the lock on, where a little spacing is
-  worth a lot of length: on Equal Earth with Medium reach, Right and then Left on "Spacing at 75°"
-  takes the pole's length from 0.51 to 0.34. Within one drag, bringing the pointer back does bring
-  the map back.
+- Within one drag, or one run of arrow keys on a handle, going back brings the map back exactly.
+  A second drag isn't an Undo, though. A handle's neighbors slow down as they near a limit, so they
+  don't retrace their steps. That shows most near a pole with the lock on, where a little of one
+  curve is worth a lot of the other: on Equal Earth with Medium reach, dragging "Spacing at 75°" out
+  by 0.01, letting go and dragging it back takes the pole's length from 0.51 to 0.34.
 - A route between opposite ends of the globe sets off north. Its card says that it's one of many,
   and not whether it's split.
 - The scores are means over the globe, weighted by area. For area and distance, half the true size

@@ -7,6 +7,7 @@ import ./rules/challenges
 import ./rules/design { Design, Reach }
 import ./rules/design_code
 import ./rules/handles { Handle }
+import ./rules/key_runs { KeyRun }
 import ./rules/scores
 import ./rules/standards { Standard }
 
@@ -32,6 +33,7 @@ var own = design_code.read(@saved_for_tab.value)
 pub var current = @own
 pub var reach = Reach.medium
 pub var drag: Drag? = none
+var key_run: KeyRun? = none
 var history = undo.History<Version>.new(max_steps: 200)
 
 pub live standard = standards.matching(@current.map)
@@ -53,7 +55,12 @@ pub fn start_from(choice: Standard) {
   glide()
 }
 
-pub fn nudge(handle: Handle, offset: F64) { change_to(handle.moved(@current, offset, @reach)) }
+pub fn nudge(handle: Handle, steps: Int) {
+  var run = key_runs.resumed(@key_run, @current, handle, @reach)
+  run.press(steps)
+  change_to(run.design())
+  @key_run = run
+}
 
 pub fn set_lock(is_locked: Bool) {
   change_to(@current.with_lock(is_locked))

@@ -39,7 +39,7 @@ fn random_step(edit dice: random.Rng) -> Step {
 data Entry { design: Design, is_from_link: Bool = false }
 
 // The designs that a tab's Undo and Redo go through, and which of them is showing.
-data Model { entries: List<Entry>, at: Int = 0 }
+data Model { entries: List<Entry>, at: Int = 0, last_run: KeyRun? = none }
 
 fn Model.new(design: Design) -> Model { Model { entries: [Entry { design }] } }
 fn Model.now(self) -> Design { @entries[@at].design }
@@ -79,8 +79,10 @@ fn take_step(tab: BrowserTab, edit model: Model, edit kept: Design, step: Step) 
     }
     :nudge(curve, is_up) => {
       tab.press_in("{curve.title} at 45°", if is_up { "shift+right" } else { "shift+left" })
-      offset = if is_up { 0.1 } else { -0.1 }
-      model.change(Handle.on_curve(curve, 45).moved(now, offset, :medium), edit kept)
+      var run = key_runs.resumed(model.last_run, now, :on_curve(curve, 45), :medium)
+      run.press(if is_up { 10 } else { -10 })
+      model.change(run.design(), edit kept)
+      model.last_run = run
     }
     :flip_lock => {
       tab.click("Lock equal area")

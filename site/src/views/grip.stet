@@ -34,5 +34,5 @@ pub view Grip(handle: Handle, label: Str, left: F64, top: F64) {
 
 fn press(handle: Handle, event: KeyEvent) {
   (up, right) = arrows.step(event) else return
-  editor.nudge(handle, F64(up + right) / 100.0)
+  editor.nudge(handle, up + right)
 }
