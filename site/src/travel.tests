@@ -131,6 +131,15 @@ test "a pin goes where it's dragged, on a turned map too, and its route becomes 
   expect tab.attribute(css(".straight"), "d") == "M910.4,346.1L778.7,310.7"
 }
 
+test "a pin that's pressed near its rim stays put if the hand shakes" {
+  tab = square_grid_tab()
+  tab.point_at(css(".pin-b"), 1.0, 10.0)
+  tab.pointer_down()
+  tab.point_at(css(".pin-b"), 1.5, 10.0)
+  tab.pointer_up()
+  expect tab.name_of(css(".pin-b")) == "Pin B, at 40°N, 84°E"
+}
+
 test "a pin that's dragged off the map stays on it, and Escape puts it back" {
   tab = square_grid_tab()
   pull(tab, css(".pin-b"), 400.0, -200.0)
