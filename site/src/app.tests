@@ -167,6 +167,29 @@ test "a parallel's end can be dragged on the map, and stays under the pointer" {
   expect tab.bounding_box(handle).x.is_near(start.x - distance, 1.0)
 }
 
+test "wherever a pin or a handle is held, it moves just as far as the pointer" {
+  (target, right, down) = each(
+    (css(".pin-b"), -10.0, 10.0),
+    (css(`[aria-label="Length at 60°, on the map"]`), -10.0, 0.0),
+    (css(`[aria-label="Height of 60°, on the map"]`), 0.0, 10.0),
+    (css(`[aria-label="Length at 45°"]`), -10.0, 0.0),
+  )
+
+  (across, below) = each((0.2, 0.25), (0.8, 0.75))
+  tab = square_grid_tab()
+
+  // A pin stays on whole degrees, so the moves are counted in those.
+  degree = radius_on_screen(tab) * tau / 360.0
+  start = tab.bounding_box(target)
+  (x, y) = (start.width * across, start.height * below)
+  tab.point_at(target, x, y)
+  tab.pointer_down()
+  tab.point_at(target, x + right * degree, y + down * degree)
+  end = tab.bounding_box(target)
+  expect (end.x - start.x).is_near(right * degree, 1.0)
+  expect (end.y - start.y).is_near(down * degree, 1.0)
+}
+
 test "a map that's pulled wider keeps its scale until it's let go, and then fits its frame again" {
   tab = square_grid_tab()
   handle = "Length at 0°, on the map"
