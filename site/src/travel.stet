@@ -1,4 +1,5 @@
 // The routes on the map, and the pin that's being moved.
+import ./drawing/paths { Pixel }
 import ./rules/globe { Place }
 import ./rules/routes { Route }
 
@@ -11,7 +12,8 @@ pub table Trip | from: Pin | to: Pin {
   third        | :e        | :f
 }
 
-data Carry { pin: Pin, pointer: Int, before: Place }
+// `offset` is how far from the pin's middle it's held, in pixels on the screen.
+pub data Carry { pin: Pin, pointer: Int, offset: Pixel, before: Place }
 
 // One route bows toward a pole, one crosses the map's edge, and one crosses the equator.
 var places: List<Place> = [
@@ -35,12 +37,13 @@ pub fn put(pin: Pin, latitude: Int, longitude: Int) {
 
 pub fn pick_up(pin: Pin, event: PointerEvent) {
   if event.button != 0 or (@carry is some(held) and held.pointer != event.id) { return }
-  @carry = Carry { pin, pointer: event.id, before: place_of(pin) }
+  offset = Pixel { x: event.x - event.width / 2.0, y: event.y - event.height / 2.0 }
+  @carry = Carry { pin, pointer: event.id, offset, before: place_of(pin) }
 }
 
-pub fn carried_by(event: PointerEvent) -> Pin? {
+pub fn carried_by(event: PointerEvent) -> Carry? {
   held = try @carry
-  if held.pointer == event.id { held.pin } else { none }
+  if held.pointer == event.id { held } else { none }
 }
 
 pub fn drop_pin() { @carry = none }

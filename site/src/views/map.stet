@@ -6,20 +6,21 @@ import ../editor
 import ../rules/globe { degree }
 import ../rules/projection { Point }
 import ../rules/world
-import ../travel { Pin }
+import ../travel { Carry }
 import ../viewer
 import ./distortion { Ellipses, Shading }
 import ./map_grips { MapGrips, Ruler }
 import ./probe { ProbeEllipse }
 import ./routes { Pins, RouteLines }
 
-fn point_under(event: PointerEvent) -> Point {
+// With an offset, it's the point under the middle of something that's held that far from there.
+fn point_under(event: PointerEvent, offset: Pixel = Pixel { x: 0.0, y: 0.0 }) -> Point {
   zoom = sheet.width / event.width
-  viewer.paper.point_at(Pixel { x: event.x * zoom, y: event.y * zoom })
+  viewer.paper.point_at(Pixel { x: (event.x - offset.x) * zoom, y: (event.y - offset.y) * zoom })
 }
 
 fn follow_pointer(event: PointerEvent) {
-  if travel.carried_by(event) is some(pin) { carry(pin, event) }
+  if travel.carried_by(event) is some(held) { carry(held, event) }
   if editor.drag is none { aim_probe(event) } else { pull(event) }
 }
 
@@ -29,10 +30,10 @@ fn aim_probe(event: PointerEvent) {
 }
 
 // A pin stops just inside the edge, since one that was right on it might jump to the other side.
-fn carry(pin: Pin, event: PointerEvent) {
-  place = viewer.paper.map.place_near(point_under(event))
+fn carry(held: Carry, event: PointerEvent) {
+  place = viewer.paper.map.place_near(point_under(event, offset: held.offset))
   travel.put(
-    pin,
+    held.pin,
     place.latitude,
     place.longitude.clamp(-179 * degree, 179 * degree) + viewer.meridian,
   )
