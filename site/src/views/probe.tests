@@ -47,6 +47,16 @@ test "the globe turns by a drag or by the keys, and stops short of the pole" {
   expect tab.texts(css(".place")) == ["88°N, 15°W"]
 }
 
+test "leaving the window lets go of the globe" {
+  tab = square_grid_tab()
+  tab.hover(css(".probe svg"))
+  tab.pointer_down()
+  tab.hide()
+  tab.show()
+  tab.point_at(css(".probe svg"), 50.0, 0.0)
+  expect tab.texts(css(".place")) == ["45°N, 15°E"]
+}
+
 test "the globe faces the probed place, however the map is turned" {
   tab = square_grid_tab()
   tab.type("Central meridian", "30")
