@@ -190,6 +190,28 @@ test "wherever a pin or a handle is held, it moves just as far as the pointer" {
   expect (end.y - start.y).is_near(down * degree, 1.0)
 }
 
+test "whatever is being dragged stays where it is once the window has been left" {
+  (target, figures) = each(
+    (css(`[aria-label="Length at 45°"]`), css(".amount")),
+    (css(`[aria-label="Height of 60°, on the map"]`), css(".amount")),
+    (css(".pin-b"), css(".ends")),
+    (css(".probe svg"), css(".place")),
+  )
+
+  tab = square_grid_tab()
+  at_first = tab.texts(figures)
+  tab.point_at(target, 12.0, 12.0)
+  tab.pointer_down()
+  tab.point_at(target, 2.0, 22.0)
+  dragged = tab.texts(figures)
+  expect dragged != at_first
+
+  tab.hide()
+  tab.show()
+  tab.point_at(target, 20.0, 4.0)
+  expect tab.texts(figures) == dragged
+}
+
 test "a map that's pulled wider keeps its scale until it's let go, and then fits its frame again" {
   tab = square_grid_tab()
   handle = "Length at 0°, on the map"
