@@ -40,6 +40,14 @@ view Globe() {
   var turning_pointer: Int? = none
   live seen = Ball.facing(viewer.probe)
 
+  // A button that's let go in another window is never reported.
+  task let_go_on_blur {
+    loop {
+      await Window.wait_for(["blur"])
+      @turning_pointer = none
+    }
+  }
+
   <svg
     viewBox="-102 -102 204 204"
     role="img"
