@@ -18,6 +18,17 @@ spec fn face_each_other(a: Place, b: Place) -> Bool {
 pub spec fn joins(a: Leg, b: Leg) -> Bool { a.to == b.from or face_each_other(a.to, b.from) }
 spec fn span(leg: Leg) -> Int { (leg.to.longitude - leg.from.longitude).abs() }
 
+// Whether this is where a step that crosses the edge meets it, to within a unit of latitude.
+spec fn is_cut(cut: Place, from: Place, to: Place) -> Bool {
+  whole = full_turn - (to.longitude - from.longitude).abs()
+  part = (cut.longitude - from.longitude).abs()
+  cut.longitude.abs() == half_turn
+    and part <= whole
+    and min(from.latitude, to.latitude) <= cut.latitude <= max(from.latitude, to.latitude)
+    and ((cut.latitude - from.latitude) * whole - (to.latitude - from.latitude) * part).abs()
+      <= whole
+}
+
 // One step of a line is one leg, or two if it crosses the edge.
 pub fn split_step(from: Place, to: Place) -> List<Leg> {
   claim if not crosses_edge(from, to) { result == [Leg { from, to }] }
@@ -26,21 +37,12 @@ pub fn split_step(from: Place, to: Place) -> List<Leg> {
       and result[0].from == from
       and result[1].to == to
       and face_each_other(result[0].to, result[1].from)
-      and min(from.latitude, to.latitude)
-        <= result[0].to.latitude
-        <= max(from.latitude, to.latitude)
+      and is_cut(result[0].to, from, to)
   }
 
   // The two halves together go the short way round, and no further.
   claim if crosses_edge(from, to) {
     span(result[0]) + span(result[1]) == full_turn - span(Leg { from, to })
-  }
-
-  // The cut is where the straight step meets the edge, to within a unit of latitude.
-  claim if crosses_edge(from, to) {
-    whole = span(result[0]) + span(result[1])
-    rise = result[0].to.latitude - from.latitude
-    (rise * whole - (to.latitude - from.latitude) * span(result[0])).abs() <= whole
   }
 
   if (to.longitude - from.longitude).abs() <= half_turn { return [Leg { from, to }] }
@@ -66,10 +68,14 @@ pub spec fn crossings(line: [Place], last: Int) -> Int {
   crossings(line, last - 1) + if crosses_edge(line[last - 1], line[last]) { 1 } else { 0 }
 }
 
-// Whether the legs get to this place of the line after one leg for each step and each crossing.
+// Whether the legs get to this place of the line after one leg for each step and each crossing. If
+// the step to it crosses, the leg before the last ends where that step meets the edge.
 spec fn reaches(legs: [Leg], line: [Place], at: Int) -> Bool {
   count = at + crossings(line, at)
-  0 <= at < line.size and 1 <= count <= legs.size and legs[count - 1].to == line[at]
+  if not (1 <= at < line.size and 1 <= count <= legs.size) { return false }
+  (from, to) = (line[at - 1], line[at])
+  legs[count - 1].to == to
+    and (not crosses_edge(from, to) or (count >= 2 and is_cut(legs[count - 2].to, from, to)))
 }
 
 // Whether the legs start where the line does, reach each of its places in turn, and stop there.
