@@ -63,12 +63,14 @@ back as that design, lock included. A code that's been made up can't get round t
 Putting the code in the address or the browser's storage, and fetching it again, is only tested.
 
 The rest is only tested: the standards, against their published coordinates; the ellipses, scores,
-challenges and distances, against worked answers; Undo, Redo and what's saved, against a plain list
-of designs; and the other handlers and the export, by page tests.
+challenges and shortest distances, against worked answers; a straight line's length, against the
+rhumb line and a slow sum, to 1 km on the standards and 0.5% on the most jagged maps; Undo, Redo and
+what's saved, against a plain list of designs, in one tab and in two; a run of arrow keys, against
+one drag; and the other handlers and the export, by page tests.
 
 The proofs are about calls that return. It's proved that finding a place's point can't panic.
 Elsewhere, any sum or index that the compiler couldn't prove safe is checked as the page runs, and
-that tracing a route comes to an end is only tested.
+that the loops come to an end, such as the one that traces a route, is only tested.
 
 ## What was decided
 
