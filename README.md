@@ -18,6 +18,10 @@ has only been tried in Chromium.
 - **Read the distortion** from the ellipses, the shading and the three scores. Point at the map, and
   a globe turns to show that place as it really is.
 - **Drag the pins** to move three shortest routes. *Center* chooses where the map is cut.
+- **Keep design** adds the projection and its lock to **My designs**, under a name. Press an entry
+  to open it, which is one step to undo. The list holds 12, and all tabs share it.
+- **Compare with** draws a standard or a kept design over your map and your curves, at the same
+  scale, and adds the difference to each score.
 - **Export table** gives the parallels or the grid's points as CSV, and **Copy link** gives an
   address that holds the whole projection.
 
@@ -62,6 +66,9 @@ great circle is only tested. So is drawing the strokes and the pins, and what th
 back as that design, lock included. A code that's been made up can't get round the rules above.
 Putting the code in the address or the browser's storage, and fetching it again, is only tested.
 
+**A kept design stays as it was kept,** until that very entry is replaced or deleted. Nothing else,
+in any tab, changes or loses it.
+
 The rest is only tested: the standards, against their published coordinates; the ellipses, scores,
 challenges and shortest distances, against worked answers; a straight line's length, against the
 rhumb line and a slow sum, to 1 km on the standards and 0.5% on the most jagged maps; Undo, Redo and
@@ -94,6 +101,32 @@ that the loops come to an end, such as the one that traces a route, is only test
   its own, which outlasts a reload, and the last one to change is what a new tab opens with. Opening
   a link doesn't replace it until you make a change, and undoing that change puts it back. Going to
   and from a link by Undo and Redo isn't a change.
+
+### Kept designs
+
+- A name is trimmed, has 1 to 40 characters as a reader counts them, and is matched ignoring case.
+  A standard's name and "Yours" are refused. Accents count, and so does the dash in "Gall–Peters".
+- Keeping under a name that's in use asks first. The entry keeps its place, and takes the new
+  spelling. Deleting asks too. None of this is undone by Undo, or changes the design that's showing
+  or the one that the page reopens with.
+- If another tab changes an entry while you're being asked about it, you're asked again. If the name
+  has come free by then, the design is kept as a new entry.
+- While the projection and its lock are those of an entry, the map's title is its name. The oldest
+  match wins, even over a standard.
+- Each entry is stored by itself. A damaged one is left out with a notice, and takes up neither a
+  place nor a name, but its text is never erased. A change that the browser can't store is refused.
+- If two tabs keep a design within the same few milliseconds, both are kept, even if that makes 13
+  or repeats a name.
+- Kept designs are in the chart and the table, but don't count as standards to beat.
+
+### Comparing
+
+- Both maps share a scale, a middle and a Center, so yours shrinks if the other needs the room.
+  Pins, handles and pointing belong to yours.
+- A difference is your score minus the other's, as both are shown.
+- The comparison follows an entry that's renamed or replaced, and ends if it's deleted. It isn't
+  saved, and never affects the design, the label, Undo, a link or an export.
+- The note on Mercator's cap also shows for a kept copy of Mercator.
 
 ## The code
 
