@@ -25,7 +25,7 @@ html, body { background: var(--paper); }
 .masthead { display: flex; flex-wrap: wrap; align-items: center; justify-content: space-between; gap: 0.5rem 1rem; margin-block-end: 0.75rem; }
 .masthead hgroup { display: flex; flex: 1 1 22rem; flex-flow: row wrap; align-items: baseline; gap: 0.1rem 1rem; }
 .masthead h1 { color: var(--ink); font-size: 1.75rem; }
-.actions { display: flex; gap: 0.25rem; }
+.actions { display: flex; flex-wrap: wrap; gap: 0.25rem; }
 
 .panel { min-width: 0; padding: 0.85rem 1rem; border: 1px solid var(--rule); border-radius: 0.75rem; background: var(--panel); }
 :where(.panel) h2 { margin: 0; color: var(--ink); font-size: 1.25rem; }

@@ -1,6 +1,7 @@
 // Bend a World Map: a page on which to invent a map projection, and see what it distorts.
 import icons { Icon }
 import site
+import widgets/dialog
 import widgets/shortcuts
 import widgets/toasts
 import widgets/tooltips
@@ -11,6 +12,8 @@ import ./views/compare { Comparison }
 import ./views/curves { Curves }
 import ./views/export { ExportDialog }
 import ./views/map_panel { MapPanel }
+import ./views/my_designs { MyDesigns }
+import ./views/naming { KeepDialog }
 import ./views/notes { Notes }
 import ./views/probe { Probe }
 import ./views/routes { RouteCards }
@@ -62,15 +65,18 @@ view Page() {
         <div class="bench-column"><Curves/><Probe/></div>
       </div>
       <RouteCards/>
+      <MyDesigns/>
       <Comparison/>
     </main>
     <Notes/>
+    <dialog.ConfirmDialog/>
     <toasts.ToastList/>
     <tooltips.Tooltips/>
   </div>
 }
 
 view Masthead() {
+  var is_keeping = false
   var is_exporting = false
 
   <header class="masthead">
@@ -97,6 +103,9 @@ view Masthead() {
       >
         <Icon name={icons.redo_2}/>
       </button>
+      <button class="ghost" on.click={@is_keeping = true}>
+        <Icon name={icons.bookmark_plus}/>"Keep design"
+      </button>
       <button class="ghost" on.click={sharing.copy_link()}>
         <Icon name={icons.link}/>"Copy link"
       </button>
@@ -105,5 +114,6 @@ view Masthead() {
       </button>
     </div>
   </header>
+  if @is_keeping { <KeepDialog on.close={@is_keeping = false}/> }
   if @is_exporting { <ExportDialog on.close={@is_exporting = false}/> }
 }

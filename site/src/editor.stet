@@ -3,10 +3,12 @@ import storage
 import extra/undo
 import widgets/toasts
 import ./drawing/paths { Pixel }
+import ./library
 import ./rules/challenges
 import ./rules/design { Design, Reach }
 import ./rules/design_code
 import ./rules/handles { Handle }
+import ./rules/kept
 import ./rules/key_runs { KeyRun }
 import ./rules/scores
 import ./rules/standards { Standard }
@@ -37,6 +39,7 @@ var key_run: KeyRun? = none
 var history = undo.History<Version>.new(max_steps: 200)
 
 pub live standard = standards.matching(@current.map)
+pub live entry = kept.matching(library.entries, @current)
 pub live score = scores.score(@current.map)
 pub live can_undo = @history.can_undo()
 pub live can_redo = @history.can_redo()
@@ -52,6 +55,11 @@ pub fn set_reach(choice: Reach) { @reach = choice }
 
 pub fn start_from(choice: Standard) {
   change_to(Design(choice.projection(), wants_lock: @current.is_locked))
+  glide()
+}
+
+pub fn open_kept(design: Design) {
+  change_to(design)
   glide()
 }
 

@@ -63,3 +63,25 @@ fn percentage(style: Str, name: Str) -> F64 {
 pub fn is_at(drawn: Pixel, exact: Pixel) -> Bool {
   drawn.x.is_near(exact.x, 0.06) and drawn.y.is_near(exact.y, 0.06)
 }
+
+// The address that Copy link gives, which holds the whole design.
+pub fn copied_link(tab: BrowserTab) -> Text {
+  tab.click("Copy link")
+  tab.copied() else panic("nothing was copied")
+}
+
+pub fn map_title(tab: BrowserTab) -> Text { tab.texts(css(".map-panel h2"))[0] }
+pub fn kept_names(tab: BrowserTab) -> List<Text> { tab.texts(css(".entry-name")) }
+
+// Chooses a standard, though a chart or a list may have its name too.
+pub fn start_from(tab: BrowserTab, title: Str) { tab.click(css(".starts button", text: title)) }
+
+// The dialog stays open if the name is refused or in use.
+pub fn keep_as(tab: BrowserTab, name: Str) {
+  tab.click("Keep design")
+  tab.type("Name", name)
+  tab.click("Keep")
+}
+
+// Answers a question, which may be over a dialog that has its own Cancel.
+pub fn answer(tab: BrowserTab, button: Str) { tab.click(css(".confirm button", text: button)) }

@@ -21,6 +21,7 @@ pub table Refusal | reason: Str {
   taken           | "Another of your designs has that name."
   full            | "My designs is full, at 12. Delete one, or use its name to replace it."
   gone            | "That design has been deleted in another tab."
+  not_stored      | "This browser couldn't store the change, so it wasn't made."
 }
 
 fn is_same_name(a: Str, b: Str) -> Bool { unicode.name_key(a) == unicode.name_key(b) }

@@ -31,11 +31,15 @@ pub view AreaLabel() {
     match equal_area.verdict(editor.current.map) {
       :equal_area => {
         <small>"All 90 checked latitudes are within {tolerance_percent}%"</small>
-        <strong class="earned"><Icon name={icons.badge_check}/>"Equal area"</strong>
+        <EarnedLabel/>
       }
       :unequal(failures) => {
         <small>"Area is over {tolerance_percent}% out at {failures} of 90 checked latitudes"</small>
       }
     }
   </p>
+}
+
+pub view EarnedLabel() {
+  <strong class="earned"><Icon name={icons.badge_check}/>"Equal area"</strong>
 }

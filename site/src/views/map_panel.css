@@ -1,5 +1,8 @@
 .map-panel { display: flex; flex-direction: column; justify-content: space-between; gap: 0.3rem; }
-header { display: flex; flex-wrap: wrap; align-items: center; justify-content: space-between; gap: 0 1rem; }
+header { display: flex; align-items: center; justify-content: space-between; gap: 0 1rem; }
+
+/* A long name stays on one line, so that the map doesn't jump when a drag changes the title. */
+h2 { flex: 1; max-width: 100%; overflow: hidden; text-overflow: ellipsis; white-space: pre; }
 
 @media (width < 44rem) { header { flex-direction: column; align-items: start; } }
 

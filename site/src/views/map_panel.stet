@@ -7,9 +7,9 @@ import ./lock { AreaLabel }
 import ./map { WorldMap }
 
 pub view MapPanel() {
-  <section class="panel map-panel" class.shaded={viewer.shading != :plain} aria-label="Map">
+  <section id="map-panel" class="panel map-panel" class.shaded={viewer.shading != :plain} aria-label="Map">
     <header>
-      <h2>{editor.standard?.title else "Your projection"}</h2>
+      <h2>{editor.entry?.name else editor.standard?.title else "Your projection"}</h2>
       <AreaLabel/>
     </header>
     <WorldMap/>

@@ -2,8 +2,6 @@
 .eyebrow { flex: none; margin-inline-end: 0.4rem; }
 button { flex: none; gap: 0.5rem; border-radius: 2rem; background: var(--panel); font-weight: 500; }
 button[aria-pressed="true"] { background: var(--ink); border-color: var(--ink); color: var(--panel); }
-svg { width: 2.1rem; height: auto; }
-path { fill: var(--sea); stroke: currentColor; stroke-width: 34; stroke-linejoin: round; }
 
 @media (width >= 44rem) { .starts { flex-wrap: wrap; } }
 @media (44rem <= width < 70rem) { .eyebrow { display: none; } }

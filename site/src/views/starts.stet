@@ -1,7 +1,7 @@
 // The row of standard projections to start from.
-import ../drawing/sheet { Sheet }
 import ../editor
 import ../rules/standards { Standard }
+import ./silhouette { Silhouette }
 
 pub view Starts() {
   <div class="starts" role="group" aria-label="Start from a standard projection">
@@ -12,17 +12,9 @@ pub view Starts() {
         data-tip={standard.about}
         on.click={editor.start_from(standard)}
       >
-        <Silhouette standard={standard}/>
+        <Silhouette map={standard.projection()}/>
         {standard.title}
       </button>
     }
   </div>
-}
-
-view Silhouette(standard: Standard) {
-  live map = standard.projection()
-
-  <svg viewBox="0 0 {sheet.width} {sheet.height}" aria-hidden="true">
-    <path d={Sheet { map: @map, scale: sheet.fitting_scale(@map) }.outline()}/>
-  </svg>
 }

@@ -1,0 +1,90 @@
+import test_tabs { BrowserTab, css, open_tab, role }
+import ../helpers { answer, chosen_start, copied_link, keep_as, kept_names, map_title, start_from }
+
+with test_tabs
+
+// Robinson's lengths, with equal area locked.
+fn tab_with_fair_try() -> BrowserTab {
+  tab = open_tab("/")
+  tab.click("Lock equal area")
+  keep_as(tab, "  Fair try ")
+  tab
+}
+
+// An entry's three scores, and then its label if it has one.
+fn figures(tab: BrowserTab, position: Int) -> List<Text> {
+  tab.texts(css(".entry:nth-child({position}) :is(dd, .earned)"))
+}
+
+fn problem(tab: BrowserTab) -> Text { tab.texts(css("#name-problem")).join("") }
+
+test "a kept design is listed, outlasts a reload, and opens with its lock as one step" {
+  tab = tab_with_fair_try()
+  expect kept_names(tab) == ["Fair try"] and map_title(tab) == "Fair try"
+  expect figures(tab, 1) == ["0.0%", "28.0°", "36.2%", "Equal area"]
+  expect tab.attribute(css(".entry .open path"), "d") == tab.attribute(css(".map .outline"), "d")
+  link = copied_link(tab)
+
+  start_from(tab, "Mercator")
+  tab.reload()
+  tab.click("Open Fair try")
+  expect tab.is_checked("Lock equal area") and copied_link(tab) == link
+  tab.click("Undo")
+  expect map_title(tab) == "Mercator" and not tab.is_checked("Lock equal area")
+  expect tab.is_disabled("Undo")
+}
+
+test "the title is an entry's name only while the design is that entry's" {
+  tab = tab_with_fair_try()
+  tab.click("Open Fair try")
+  tab.press_in("Length at 45°", "right")
+  expect map_title(tab) == "Your projection"
+  expect figures(tab, 1) == ["0.0%", "28.0°", "36.2%", "Equal area"]
+  tab.press("left")
+  expect map_title(tab) == "Fair try"
+  tab.click("Lock equal area")
+  expect map_title(tab) == "Your projection"
+}
+
+test "the oldest match is the title, even over a standard, and an unlocked entry unlocks" {
+  tab = open_tab("/")
+  start_from(tab, "Mollweide")
+  for name in ["Older", "Newer"] { keep_as(tab, name) }
+  tab.click("Lock equal area")
+  expect map_title(tab) == "Mollweide"
+  tab.click("Open Newer")
+  expect map_title(tab) == "Older" and not tab.is_checked("Lock equal area")
+  expect chosen_start(tab) == ["Mollweide"] and figures(tab, 2).last() == "Equal area"
+}
+
+test "a name that's refused says why, and can be corrected" {
+  (name, reason) = each(
+    ("   ", "A name needs at least one character that isn't a space."),
+    ("robinson", "That's the name of a standard projection. Choose another."),
+    ("yours", "“Yours” stands for the design that's showing. Choose another name."),
+    ("a".repeat(41), "A name can have at most 40 characters."),
+  )
+
+  tab = open_tab("/")
+  keep_as(tab, name)
+  expect problem(tab) == reason and kept_names(tab).is_empty()
+  tab.type("Name", "a".repeat(40))
+  expect problem(tab) == ""
+  tab.press("enter")
+  expect kept_names(tab) == ["a".repeat(40)] and tab.count(role(:dialog)) == 0
+}
+
+test "keeping under a name in use asks, and then replaces that entry in its place" {
+  tab = tab_with_fair_try()
+  keep_as(tab, "Second")
+  start_from(tab, "Plate carrée")
+  keep_as(tab, "FAIR TRY")
+  expect tab.is_visible("Replace “Fair try”?")
+  answer(tab, "Cancel")
+  expect kept_names(tab) == ["Fair try", "Second"] and figures(tab, 1)[0] == "0.0%"
+
+  tab.click("Keep")
+  answer(tab, "Replace")
+  expect kept_names(tab) == ["FAIR TRY", "Second"]
+  expect figures(tab, 1) == ["57.1%", "16.8°", "28.5%"] and figures(tab, 2)[0] == "0.0%"
+}
