@@ -85,3 +85,14 @@ pub fn keep_as(tab: BrowserTab, name: Str) {
 
 // Answers a question, which may be over a dialog that has its own Cancel.
 pub fn answer(tab: BrowserTab, button: Str) { tab.click(css(".confirm button", text: button)) }
+
+pub fn rename_to(tab: BrowserTab, name: Str, new_name: Str) {
+  tab.click("Rename {name}")
+  tab.type("Name", new_name)
+  tab.press("enter")
+}
+
+pub fn delete_entry(tab: BrowserTab, name: Str) {
+  tab.click("Delete {name}")
+  answer(tab, "Delete")
+}

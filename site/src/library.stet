@@ -38,6 +38,11 @@ fn store(entry: Entry) {
   read_again()
 }
 
+fn erase(id: Str) {
+  if not Storage.set(area, prefix + id, none) { fail Refusal.not_stored }
+  read_again()
+}
+
 // Returns false if the name is in use, and the student would rather not replace that entry. They're
 // asked again if another tab has changed it meanwhile.
 pub fn keep(typed: Str, design: Design) -> Bool {
@@ -57,11 +62,41 @@ pub fn keep(typed: Str, design: Design) -> Bool {
   }
 }
 
+pub fn rename(id: Str, typed: Str) {
+  read_again()
+  store(kept.renaming(@entries, id, typed))
+}
+
+// As with replacing, a yes is only for the entry as it was when the question was asked.
+pub action delete(id: Text) {
+  skip if running
+
+  var agreed: Entry? = none
+  loop {
+    read_again()
+    entry = kept.with_id(@entries, id) else return
+    if agreed == entry { break }
+    if not await may_delete(entry, has_changed: agreed is not none) { return }
+    agreed = entry
+  }
+
+  erase(id) catch refusal { toasts.show(refusal.reason, kind: :error) }
+}
+
 fn may_replace(entry: Entry, has_changed: Bool = false) -> Bool {
   await dialog.confirm(
     "Replace “{entry.name}”?",
     detail: warning(has_changed),
     accept: "Replace",
+    is_destructive: true,
+  )
+}
+
+fn may_delete(entry: Entry, has_changed: Bool = false) -> Bool {
+  await dialog.confirm(
+    "Delete “{entry.name}”?",
+    detail: warning(has_changed),
+    accept: "Delete",
     is_destructive: true,
   )
 }

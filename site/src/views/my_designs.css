@@ -11,6 +11,7 @@ ul:has(li) { margin-block-start: 0.6rem; }
 .open { position: static; display: flex; align-items: center; justify-content: start; gap: 0.6rem; color: var(--ink); text-align: start; --silhouette-width: 3.6rem; --silhouette-line: 20; }
 .open::after { content: ""; position: absolute; inset: 0; }
 .entry-name { font: 700 1rem/1.2 var(--font-heading); overflow-wrap: anywhere; white-space: pre-wrap; }
+.entry-actions { position: relative; display: flex; justify-self: end; }
 
 dl { display: flex; flex-wrap: wrap; grid-area: 2 / 1; gap: 0 0.8rem; margin: 0; line-height: 1.25; }
 dt { color: var(--muted-foreground); font-size: 0.7rem; font-weight: 400; }

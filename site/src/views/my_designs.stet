@@ -1,14 +1,19 @@
 // The list of kept designs.
+import icons { Icon }
 import ../editor
 import ../library
 import ../rules/equal_area
 import ../rules/kept { Entry }
 import ../rules/scores { Measure }
 import ./lock { EarnedLabel }
+import ./naming { RenameDialog }
 import ./silhouette { Silhouette }
 
 pub view MyDesigns() {
-  <section class="panel my-designs" aria-label="My designs">
+  var renaming: Entry? = none
+
+  // The section takes the focus when the entry that had it is deleted.
+  <section class="panel my-designs" aria-label="My designs" tabindex="-1">
     <header>
       <h2>"My designs"</h2>
       <small class="muted">"{library.entries.size} of {kept.max_entries}"</small>
@@ -19,12 +24,15 @@ pub view MyDesigns() {
       </p>
     }
     <ul>
-      for entry in library.entries { <Card entry={entry}/> }
+      for entry in library.entries { <Card entry={entry} on.rename={@renaming = entry}/> }
     </ul>
   </section>
+  if @renaming is some(entry) {
+    <RenameDialog key={entry.id} entry={entry} on.close={@renaming = none}/>
+  }
 }
 
-view Card(entry: Entry) {
+view Card(entry: Entry, on.rename) {
   live score = scores.score(entry.design.map)
 
   <li class="entry">
@@ -37,6 +45,24 @@ view Card(entry: Entry) {
       <Silhouette map={entry.design.map}/>
       <span class="entry-name">{entry.name}</span>
     </button>
+    <div class="entry-actions">
+      <button
+        class="ghost icon small"
+        aria-label="Rename {entry.name}"
+        data-tip="Rename"
+        on.click={on.rename()}
+      >
+        <Icon name={icons.pencil}/>
+      </button>
+      <button
+        class="ghost icon small"
+        aria-label="Delete {entry.name}"
+        data-tip="Delete"
+        on.click={library.delete(entry.id)}
+      >
+        <Icon name={icons.trash_2}/>
+      </button>
+    </div>
     <dl>
       for measure in Measure.all {
         <div><dt>{measure.title}</dt><dd>{@score.text(measure)}</dd></div>

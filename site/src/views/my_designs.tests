@@ -1,5 +1,8 @@
 import test_tabs { BrowserTab, css, open_tab, role }
-import ../helpers { answer, chosen_start, copied_link, keep_as, kept_names, map_title, start_from }
+import ../helpers {
+  answer, chosen_start, copied_link, delete_entry, keep_as, kept_names, map_title, rename_to,
+  start_from,
+}
 
 with test_tabs
 
@@ -87,4 +90,69 @@ test "keeping under a name in use asks, and then replaces that entry in its plac
   answer(tab, "Replace")
   expect kept_names(tab) == ["FAIR TRY", "Second"]
   expect figures(tab, 1) == ["57.1%", "16.8°", "28.5%"] and figures(tab, 2)[0] == "0.0%"
+}
+
+test "an entry can be renamed, though not to another's name" {
+  tab = tab_with_fair_try()
+  start_from(tab, "Mercator")
+  keep_as(tab, "Second")
+  rename_to(tab, "Second", "fair TRY")
+  expect problem(tab) == "Another of your designs has that name."
+  tab.press("escape")
+  expect kept_names(tab) == ["Fair try", "Second"]
+
+  rename_to(tab, "Second", "SECOND")
+  rename_to(tab, "Fair try", "Zed")
+  expect kept_names(tab) == ["Zed", "SECOND"] and map_title(tab) == "SECOND"
+  expect figures(tab, 1) == ["0.0%", "28.0°", "36.2%", "Equal area"]
+}
+
+test "deleting asks first, and leaves the map as it is" {
+  tab = tab_with_fair_try()
+  link = copied_link(tab)
+  tab.click("Delete Fair try")
+  expect tab.is_visible("Delete “Fair try”?")
+  answer(tab, "Cancel")
+  expect kept_names(tab) == ["Fair try"]
+  delete_entry(tab, "Fair try")
+  expect kept_names(tab).is_empty() and map_title(tab) == "Your projection"
+  expect copied_link(tab) == link
+}
+
+test "a thirteenth design is refused until one is deleted, and then comes last" {
+  tab = open_tab("/")
+  names = List.filled_by(12, at => "Try {12 - at}")
+  for name in names { keep_as(tab, name) }
+  start_from(tab, "Plate carrée")
+  keep_as(tab, "New")
+  expect problem(tab) == "My designs is full, at 12. Delete one, or use its name to replace it."
+  expect kept_names(tab) == names
+
+  tab.type("Name", "Try 10")
+  tab.press("enter")
+  answer(tab, "Replace")
+  expect kept_names(tab) == names and figures(tab, 3)[0] == "57.1%"
+  delete_entry(tab, "Try 12")
+  keep_as(tab, "New")
+  expect kept_names(tab) == names[1..] + ["New"]
+}
+
+test "keeping, opening, renaming and deleting all work by keyboard, and keep the focus" {
+  tab = open_tab("/")
+  tab.press_in("Keep design", "enter")
+  expect tab.is_focused("Name")
+  for key in ["a", "enter"] { tab.press(key) }
+  expect tab.is_focused("Keep design")
+
+  start_from(tab, "Mercator")
+  tab.press_in("Open a", "enter")
+  expect map_title(tab) == "a"
+  for key in ["tab", "enter"] { tab.press(key) }
+  expect tab.is_focused("Name") and tab.value("Name") == "a"
+  tab.type("Name", "b")
+  tab.press("enter")
+  expect tab.is_focused("Rename b")
+  for key in ["tab", "enter"] { tab.press(key) }
+  tab.press_in(css(".confirm button", text: "Delete"), "enter")
+  expect kept_names(tab).is_empty() and tab.is_focused(css(".my-designs"))
 }

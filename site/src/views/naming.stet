@@ -2,6 +2,7 @@
 import widgets/dialog
 import ../editor
 import ../library
+import ../rules/kept { Entry }
 
 pub view KeepDialog(on.close) {
   var name = ""
@@ -21,6 +22,29 @@ pub view KeepDialog(on.close) {
   <NameDialog
     title="Keep this design"
     accept="Keep"
+    name={edit @name}
+    problem={edit @problem}
+    on.submit={submit()}
+    on.close={on.close()}
+  />
+}
+
+pub view RenameDialog(entry: Entry, on.close) {
+  var name = entry.name
+  var problem = ""
+
+  fn submit() {
+    library.rename(entry.id, @name) catch refusal {
+      @problem = refusal.reason
+      return
+    }
+
+    on.close()
+  }
+
+  <NameDialog
+    title="Rename “{entry.name}”"
+    accept="Rename"
     name={edit @name}
     problem={edit @problem}
     on.submit={submit()}
