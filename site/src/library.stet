@@ -17,6 +17,9 @@ const prefix = "bend-a-world-map.kept."
 // Oldest first. It's only ever what was read from storage, so a change that failed can't show.
 pub var entries = stored_entries()
 
+// A damaged entry's text is left where it is, in case it can be mended.
+pub var damaged_count = stored_ids().size - @entries.size
+
 live other_tabs = storage.watch(prefix, on.outside_change: read_again())
 
 fn stored_ids() -> List<Text> {
@@ -31,7 +34,10 @@ fn stored_entries() -> List<Entry> {
 }
 
 // Each change starts with this, in case the tab has missed another's.
-fn read_again() { @entries = stored_entries() }
+fn read_again() {
+  @entries = stored_entries()
+  @damaged_count = stored_ids().size - @entries.size
+}
 
 fn store(entry: Entry) {
   if not Storage.set(area, prefix + entry.id, entry_code.write(entry)) { fail Refusal.not_stored }

@@ -18,7 +18,12 @@ pub view MyDesigns() {
       <h2>"My designs"</h2>
       <small class="muted">"{library.entries.size} of {kept.max_entries}"</small>
     </header>
-    if library.entries.is_empty() {
+    if library.damaged_count > 0 {
+      <p class="alert warning" role="status">
+        "Left out {library.damaged_count.with_noun("damaged design", "damaged designs")} that "
+        "couldn't be read."
+      </p>
+    } else if library.entries.is_empty() {
       <p class="muted">
         "None yet. Press Keep design to hold on to an attempt, and come back to it later."
       </p>
