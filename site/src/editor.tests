@@ -1,6 +1,8 @@
 import random
 import test_tabs { BrowserTab, css, open_tab, wait }
-import ./helpers { chosen_start, drag_by, link_to, reading, square_grid_tab }
+import ./helpers {
+  answer, chosen_start, drag_by, keep_as, kept_names, link_to, map_title, reading, square_grid_tab,
+}
 import ./rules/design { Curve }
 
 with test_tabs
@@ -142,6 +144,79 @@ test "changes, links, Undo, Redo and reloads agree with a plain list of designs"
 test "two tabs that take turns agree with a list of designs each" {
   set_time_limit(120s)
   expect_session_to_match_model(2, each(6..10))
+}
+
+data Named { name: Text, design: Design }
+
+const names: List<Text> = ["one", "ONE", "two", "Two", "three"]
+
+// Keeps, opens, renames or deletes a design, in the tab and in a plain list that all tabs share.
+fn take_list_step(
+  tab: BrowserTab,
+  edit model: Model,
+  edit kept: Design,
+  edit list: List<Named>,
+  edit dice: random.Rng,
+) {
+  name = names[dice.below(names.size)]
+  namesake = list.find_where(named => named.name.lower_ascii() == name.lower_ascii())
+  at = dice.below(max(list.size, 1))
+  match if list.is_empty() { 0 } else { dice.below(6) } {
+    0 | 1 => {
+      keep_as(tab, name)
+      named = Named { name, design: model.now() }
+      replaced = namesake else return list.push(named)
+      answer(tab, "Replace")
+      list[replaced] = named
+    }
+    2 | 3 => {
+      tab.click("Open {list[at].name}")
+      model.change(list[at].design, edit kept)
+    }
+    4 => {
+      helpers.rename_to(tab, list[at].name, name)
+      if namesake is none or namesake == at { list[at].name = name } else { tab.click("Cancel") }
+    }
+    else => helpers.delete_entry(tab, list.remove(at).name)
+  }
+}
+
+fn title_for(design: Design, list: [Named]) -> Text {
+  list.first_where(named => named.design == design)?.name
+    else Standard.all.first_where(choice => choice.projection() == design.map)?.title
+    else "Your projection"
+}
+
+test "two tabs that also keep, open, rename and delete agree with one plain list of names" {
+  set_time_limit(120s)
+  first = Design(Standard.robinson.projection())
+  tabs = [open_tab("/"), open_tab("/")]
+  var models = List.filled(2, Model(first)), kept = copy first, list = List<Named>()
+  var dice = random.new(u64(each(0..3)))
+  for _ in 0..40 {
+    which = dice.below(2)
+    tab = tabs[which]
+    edit model = models[which]
+    if dice.below(2) == 0 {
+      take_step(tab, edit model, edit kept, random_step(edit dice))
+    } else {
+      take_list_step(tab, edit model, edit kept, edit list, edit dice)
+    }
+
+    expect shown(tab) == model.now() and (in_storage(tab) else first) == kept
+    expect tab.is_disabled("Undo") == (model.at == 0)
+    expect tab.is_disabled("Redo") == (model.at == model.entries.size - 1)
+    for index, either in tabs {
+      expect kept_names(either) == list.map(named => named.name)
+      expect map_title(either) == title_for(models[index].now(), list)
+    }
+  }
+
+  last = open_tab("/")
+  for named in list {
+    last.click("Open {named.name}")
+    expect shown(last) == named.design
+  }
 }
 
 // The spacing plot runs from 0 to 3.
