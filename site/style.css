@@ -14,6 +14,7 @@
   --spacing-tint: light-dark(#4a48b8, #aaa8ff);
   --ellipse: light-dark(#c8432f, #ff9582);
   --good: light-dark(#1c7a48, #6fd6a0);
+  --kept-tint: light-dark(#0b6d86, #62cbe6);
   --coast: light-dark(#6f7f78, #0f2330);
 }
 

@@ -1,9 +1,14 @@
-// How the design compares with the standard projections: a chart, a table, and three challenges.
+// How the design compares with the standards and the kept designs: a chart, a table, and three
+// challenges.
 import fields
 import icons { Icon }
 import extra/data_table
+import ../drawing/labels { Patch }
+import ../drawing/paths { Pixel }
 import ../editor
+import ../rivals
 import ../rules/challenges { Challenge }
+import ../rules/kept { own_name }
 import ../rules/scores { Scores }
 import ../rules/standards { Standard }
 import ./score_cards { along_scale }
@@ -29,10 +34,6 @@ pub view Comparison() {
 }
 
 view TradeOff() {
-  live is_off_chart =
-    max(along_scale(editor.score, :area), along_scale(editor.score, :angle)) == 100.0
-  live own_label = if @is_off_chart { "Yours, off the chart" } else { "Yours" }
-
   <figure
     role="img"
     aria-label="A chart of angle error against area error, for the figures in the table"
@@ -56,11 +57,72 @@ view TradeOff() {
           class="dot dot-{standard.name}"
         />
       }
-      <span class="legend">{@own_label}</span>
+      <KeptDots/>
       <Dot name="" score={editor.score} class="dot mine"/>
     </div>
     <figcaption>"Area error across, and angle error up"</figcaption>
   </figure>
+  <ChartKey/>
+}
+
+fn is_off_chart(score: Scores) -> Bool {
+  max(along_scale(score, :area), along_scale(score, :angle)) == 100.0
+}
+
+// It's outside the chart, where its marks can't be taken for points.
+view ChartKey() {
+  live kept_off = rivals.kept_rivals.count(rival => is_off_chart(rival.score))
+
+  <p class="chart-key">
+    <span class="eyebrow">"Key"</span>
+    <span class="legend">
+      <i class="mine"></i>
+      if is_off_chart(editor.score) { "{own_name}, off the chart" } else { {own_name} }
+    </span>
+    <span><i></i>"Standards"</span>
+    if not rivals.kept_rivals.is_empty() {
+      <span class="kept-legend">
+        <i class="kept"></i>"My designs" if @kept_off > 0 { ", {@kept_off} off the chart" }
+      </span>
+    }
+  </p>
+}
+
+fn on_chart(score: Scores) -> Pixel {
+  Pixel { x: along_scale(score, :area), y: 100.0 - along_scale(score, :angle) }
+}
+
+// The words that are always on the chart: the note in its corner, and the standards' names.
+fn fixed_labels() -> List<Patch> {
+  var patches: List<Patch> = [Patch { start: Pixel { x: 0.0, y: 97.0 }, width: 40.0 }]
+  for standard in Standard.all {
+    dot = on_chart(scores.of_standard(standard))
+    x = if standard is :mercator { dot.x - labels.width } else { dot.x }
+    patches.push(Patch { start: Pixel { x, y: dot.y }, width: labels.width })
+  }
+
+  patches
+}
+
+view KeptDots() {
+  live dots = rivals.kept_rivals.map(rival => on_chart(rival.score))
+  live starts = labels.places(@dots, fixed_labels())
+
+  <svg viewBox="0 0 100 100" preserveAspectRatio="none">
+    for index, dot in @dots key index { <path d={paths.line([dot, @starts[index]])}/> }
+  </svg>
+  for index, rival in rivals.kept_rivals {
+    <Dot name="" score={rival.score} class="dot kept" data-tip={rival.name}/>
+    <span
+      class="kept-name"
+      style.left="{@starts[index].x}%"
+      style.top="{@starts[index].y}%"
+      style.max-width="{labels.width}%"
+      data-tip={rival.name}
+    >
+      {rival.name}
+    </span>
+  }
 }
 
 view Dot(name: Str, score: Scores, ...span) {
@@ -69,27 +131,34 @@ view Dot(name: Str, score: Scores, ...span) {
   </span>
 }
 
-data Entry { name: Text, area: F64, angle: F64, distance: F64 }
-Entry is fields.Fields
+data Row { id: Text, name: Text, is_kept: Bool, area: F64, angle: F64, distance: F64 }
+Row is fields.Fields
 
-fn entry(name: Str, score: Scores) -> Entry {
-  Entry { name, area: score.of(:area), angle: score.of(:angle), distance: score.of(:distance) }
+fn row_for(id: Str, name: Str, score: Scores, is_kept: Bool = false) -> Row {
+  Row {
+    id,
+    name,
+    is_kept,
+    area: score.of(:area),
+    angle: score.of(:angle),
+    distance: score.of(:distance),
+  }
 }
 
-const own_name = "Yours"
-
-const standard_entries: List<Entry> =
-  Standard.all.map(standard => { entry(standard.title, scores.of_standard(standard)) })
+const standard_rows: List<Row> =
+  rivals.standard_rivals.map(rival => row_for(rival.id, rival.name, rival.score))
 
 view Ranking() {
-  live entries = [entry(own_name, editor.score)] + standard_entries
+  live kept_rows =
+    rivals.kept_rivals.map(rival => row_for(rival.id, rival.name, rival.score, is_kept: true))
+  live rows = [row_for(own_name, own_name, editor.score)] + standard_rows + @kept_rows
   live columns = [
     data_table.column("name", "Projection"),
     data_table.column("area", "Area"),
     data_table.column("angle", "Angle"),
     data_table.column("distance", "Distance"),
   ]
-  live table = data_table.table(@entries, it => it.name, @columns, default_sort: "angle")
+  live table = data_table.table(@rows, it => it.id, @columns, default_sort: "angle")
 
   <data_table.Table table={@table} label="Mean errors" cards={false} class="ranking">
     view cell(row, field) {
@@ -97,7 +166,13 @@ view Ranking() {
         "area" => "{row.area.to_fixed(1)}%"
         "angle" => "{row.angle.to_fixed(1)}°"
         "distance" => "{row.distance.to_fixed(1)}%"
-        else => <span class.own-row={row.name == own_name}>{row.name}</span>
+        else => if row.is_kept {
+          <span class="kept-row">
+            <i class="kept" role="img" aria-label="My design"></i>{row.name}
+          </span>
+        } else {
+          <span class.own-row={row.id == own_name}>{row.name}</span>
+        }
       }
     }
   </data_table.Table>

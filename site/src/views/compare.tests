@@ -1,5 +1,5 @@
 import test_tabs { css, open_tab }
-import ../helpers { square_grid_tab }
+import ../helpers { keep_as, square_grid_tab, start_from }
 
 with test_tabs
 
@@ -56,4 +56,45 @@ test "a score that's beyond the chart says so" {
   expect tab.texts(css(".legend")) == ["Yours"]
   for _ in 0..5 { tab.press_in("Length at 0°", "shift+right") }
   expect tab.texts(css(".legend")) == ["Yours, off the chart"]
+  keep_as(tab, "Far out")
+  expect tab.texts(css(".kept-legend")) == ["My designs, 1 off the chart"]
+}
+
+test "a kept design joins the table and the chart, marked apart, and isn't a standard to beat" {
+  tab = open_tab("/")
+  tab.click("Lock equal area")
+  keep_as(tab, "Fair try")
+  expect tab.count(css(".ranking tbody tr")) == 9
+  expect tab.texts(css(".ranking tr:has(.kept-row) td")) == ["Fair try", "0.0%", "28.0°", "36.2%"]
+  expect tab.texts(css(".score-angle small")) == ["beats 4 of 7 standards"]
+
+  // Robinson's angle error is lower than the kept design's, too. 28.0/45 is 0.622.
+  start_from(tab, "Robinson")
+  expect tab.texts(css(".score-angle small")) == ["beats 4 of 7 standards"]
+  expect (tab.attribute(css(".dot.kept"), "style") else "").contains("bottom: 62.2%")
+  expect tab.texts(css(".kept-name")) == ["Fair try"]
+  expect tab.texts(css(".kept-legend")) == ["My designs"]
+}
+
+test "a kept design that meets a challenge doesn't meet it for the one that's showing" {
+  tab = open_tab("/")
+  start_from(tab, "Equal Earth")
+  tab.click("Lock equal area")
+  tab.press_in("Length at 60°", "shift+right")
+  keep_as(tab, "Winner")
+  expect tab.count(css(".met")) == 1
+  start_from(tab, "Mercator")
+  expect tab.count(css(".met")) == 0
+}
+
+test "the table has a row for each design of a full list" {
+  tab = open_tab("/")
+  for at in 0..12 { keep_as(tab, "Try {at}") }
+  expect tab.count(css(".ranking tbody tr")) == 20 and tab.count(css(".dot.kept")) == 12
+}
+
+test "the chart's key is outside the chart" {
+  tab = open_tab("/")
+  expect tab.count(css(".mine")) == 2 and tab.count(css(".chart .mine")) == 1
+  expect not tab.bounding_box(css(".chart-key")).overlaps(tab.bounding_box(css(".chart")))
 }

@@ -1,0 +1,52 @@
+// Finds room for the kept designs' names on the trade-off chart, where a student's attempts tend to
+// pile up. Positions are percentages of the chart, from its top left corner.
+import ./paths { Pixel }
+
+pub const width = 30.0
+const height = 4.5
+const gap = 3.0
+
+// A line of text or a dot. `start` is the middle of its left end.
+pub data Patch { start: Pixel, width: F64 }
+
+fn Patch.overlaps(self, other: Patch) -> Bool {
+  (@start.y - other.start.y).abs() < height - 0.01
+    and @start.x < other.start.x + other.width
+    and other.start.x < @start.x + @width
+}
+
+// Where each dot's label starts. It's the nearest place that's clear of `taken`, the dots and the
+// earlier labels, or if there's none, the nearest of those that cover least.
+pub fn places(dots: [Pixel], taken: [Patch]) -> List<Pixel> {
+  var patches = dots.map(dot => Patch { start: Pixel { x: dot.x - 1.5, y: dot.y }, width: gap })
+  patches.extend(taken)
+  var starts = List<Pixel>()
+  for dot in dots {
+    best = candidates(dot)
+      .min_by(label => (patches.count(other => label.overlaps(other)), distance(dot, label.start)))
+
+    label = best else panic("a dot on the chart has a row beside it")
+    patches.push(label)
+    starts.push(label.start)
+  }
+
+  starts
+}
+
+// A steep line to a label is hard to follow, so going up or down counts for more.
+fn distance(dot: Pixel, start: Pixel) -> Int {
+  (start.x - dot.x).hypot(4.0 * (start.y - dot.y)).round().to_int_clamped()
+}
+
+fn candidates(dot: Pixel) -> List<Patch> {
+  var found = List<Patch>()
+  for column in -2..=2 {
+    x = (dot.x + gap + F64(column) * (width + gap)).clamp(gap, 100.0 - width)
+    for row in -22..=22 {
+      y = dot.y + F64(row) * height
+      if 0.0 <= y <= 100.0 - height / 2.0 { found.push(Patch { start: Pixel { x, y }, width }) }
+    }
+  }
+
+  found
+}
