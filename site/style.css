@@ -32,6 +32,9 @@ html, body { background: var(--paper); }
 :where(.panel) h2 { margin: 0; color: var(--ink); font-size: 1.25rem; }
 .eyebrow { color: var(--muted-foreground); font: 600 0.72rem var(--font-sans); letter-spacing: 0.07em; text-transform: uppercase; }
 
+/* These can quote a name of 40 letters with no space in it. */
+.confirm, .toast { overflow-wrap: anywhere; }
+
 .bench { display: grid; grid-template-columns: minmax(0, 1fr) clamp(23rem, 30%, 27rem); gap: 0.75rem; }
 
 .bench-column { display: grid; grid-template: 1fr auto / minmax(0, 1fr); gap: 0.75rem; }
@@ -65,6 +68,9 @@ html, body { background: var(--paper); }
 
 @media (width < 44rem) {
   .masthead h1 { font-size: 1.5rem; }
+  .actions { gap: 0; }
+  .actions button:not(.icon) { padding-inline: 0.4rem; }
+  .actions button:not(.icon) svg { display: none; }
   .panel { padding-inline: 0.7rem; }
   .cards { grid-template-columns: minmax(0, 1fr); gap: 0.4rem; }
   .bench .cards { grid-template-columns: repeat(3, minmax(0, 1fr)); }

@@ -1,4 +1,4 @@
-import test_tabs { BrowserTab, css, open_tab, role }
+import test_tabs { BrowserTab, css, open_tab, role, wait }
 import ../helpers {
   answer, chosen_start, copied_link, delete_entry, keep_as, kept_names, map_title, rename_to,
   start_from,
@@ -155,4 +155,18 @@ test "keeping, opening, renaming and deleting all work by keyboard, and keep the
   for key in ["tab", "enter"] { tab.press(key) }
   tab.press_in(css(".confirm button", text: "Delete"), "enter")
   expect kept_names(tab).is_empty() and tab.is_focused(css(".my-designs"))
+}
+
+test "the longest name fits a phone, and opening its entry there brings the map into sight" {
+  tab = open_tab("/")
+  tab.resize(360, 740)
+  name = "W".repeat(40)
+  for _ in 0..2 { keep_as(tab, name) }
+  expect not tab.overflows_horizontally(css(".confirm"))
+  answer(tab, "Replace")
+  expect not tab.overflows_horizontally(css("html"))
+
+  tab.click("Open {name}")
+  wait(1s)
+  expect 0.0 <= tab.bounding_box(css(".map")).y < 400.0
 }
