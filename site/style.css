@@ -15,6 +15,7 @@
   --ellipse: light-dark(#c8432f, #ff9582);
   --good: light-dark(#1c7a48, #6fd6a0);
   --kept-tint: light-dark(#0b6d86, #62cbe6);
+  --rival-tint: light-dark(#c01485, #ff86d0);
   --coast: light-dark(#6f7f78, #0f2330);
 }
 

@@ -19,3 +19,11 @@ pub live kept_rivals = library.entries.map(entry => Rival {
   map: entry.design.map,
   score: scores.score(entry.design.map),
 })
+
+// Only the id is held, so the comparison follows its entry, and ends with it.
+var chosen_id = ""
+
+// The one that's being compared with.
+pub live chosen = (standard_rivals + @kept_rivals).first_where(rival => rival.id == @chosen_id)
+
+pub fn choose(id: Str) { @chosen_id = id }

@@ -1,6 +1,7 @@
 // How the design is being looked at. None of this changes the projection, or is undone.
 import ./drawing/sheet { Sheet }
 import ./editor
+import ./rivals
 import ./rules/globe { Longitude, Place, degree }
 import ./travel
 
@@ -21,13 +22,20 @@ pub live probe = Place.snapped(@aim.latitude, @aim.longitude)
 
 // During a drag the map keeps its scale, so that a handle stays under the pointer. It only shrinks
 // if it would otherwise leave the frame.
-pub live resting_scale = sheet.fitting_scale(editor.drag?.before.map else editor.current.map)
+live resting_map = editor.drag?.before.map else editor.current.map
+
+pub live resting_scale = min(
+  sheet.fitting_scale(@resting_map),
+  sheet.fitting_scale(rivals.chosen?.map else @resting_map),
+)
 
 pub live paper = Sheet {
   map: editor.current.map,
   scale: min(@resting_scale, sheet.largest_scale(editor.current.map)),
   meridian: @meridian,
 }
+
+pub live rival_paper = rivals.chosen.map(rival => Sheet { ..@paper, map: rival.map })
 
 pub fn center_on(longitude: Int) { @meridian = globe.wrapped(longitude) }
 pub fn shade_by(choice: Shading) { @shading = choice }

@@ -70,10 +70,10 @@ pub fn Sheet.parallel(self, latitude: Latitude) -> Text {
   paths.line([@pixel(latitude, -half_turn), @pixel(latitude, half_turn)])
 }
 
-pub fn Sheet.grid(self) -> Text {
+pub fn Sheet.grid(self, step: Int = grid_step) -> Text {
   var path = ""
-  for latitude in -90 + grid_step..90 by grid_step { path.add(@parallel(latitude * degree)) }
-  for longitude in -180..180 by grid_step {
+  for latitude in -90 + step..90 by step { path.add(@parallel(latitude * degree)) }
+  for longitude in -180..180 by step {
     path.add(paths.line(@meridian_pixels(globe.wrapped(longitude * degree - @meridian))))
   }
 

@@ -1,5 +1,5 @@
 /* On a short screen the map narrows, so that the scores stay in sight while it's being bent. */
-.map { position: relative; width: min(100%, max(38rem, (100dvh - 22.5rem) * 1000 / 520)); margin-inline: auto; --amount-opacity: 0; }
+.map { position: relative; width: min(100%, max(38rem, (100dvh - 24.5rem) * 1000 / 520)); margin-inline: auto; --amount-opacity: 0; }
 svg { display: block; width: 100%; overflow: visible; user-select: none; }
 path { stroke-linejoin: round; stroke-linecap: round; }
 

@@ -11,6 +11,7 @@ import ../viewer
 import ./distortion { Ellipses, Shading }
 import ./map_grips { MapGrips, Ruler }
 import ./probe { ProbeEllipse }
+import ./rival { RivalMap }
 import ./routes { Pins, RouteLines }
 
 // With an offset, it's the point under the middle of something that's held that far from there.
@@ -72,6 +73,7 @@ pub view WorldMap() {
         }
       </g>
       <path class="outline" d={@outline}/>
+      if viewer.rival_paper is some(paper) { <RivalMap paper={paper}/> }
       if viewer.shows_routes { <RouteLines/> }
       <Ruler/>
     </svg>

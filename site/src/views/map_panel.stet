@@ -5,6 +5,7 @@ import ../viewer { Shading }
 import ./distortion { Key }
 import ./lock { AreaLabel }
 import ./map { WorldMap }
+import ./rival { CompareWith }
 
 pub view MapPanel() {
   <section id="map-panel" class="panel map-panel" class.shaded={viewer.shading != :plain} aria-label="Map">
@@ -15,6 +16,7 @@ pub view MapPanel() {
     <WorldMap/>
     <Key/>
     <MapOptions/>
+    <CompareWith/>
   </section>
 }
 

@@ -1,0 +1,151 @@
+import test_tabs { BrowserTab, css, open_tab, wait }
+import ../drawing/paths { Pixel }
+import ../helpers {
+  answer, copied_link, delete_entry, drawn_lines, is_at, keep_as, link_to, map_title, placed_at,
+  rename_to, square_grid_tab, start_from,
+}
+import ../rules/samples { jagged }
+
+with test_tabs
+
+// The top left and bottom right corners of the box round a drawn outline.
+fn extent(tab: BrowserTab, selector: Str) -> (Pixel, Pixel) {
+  corners = drawn_lines(tab, selector)[0]
+  (across, down) =
+    (corners.map(it => it.x).sorted_by(x => x), corners.map(it => it.y).sorted_by(y => y))
+  (Pixel { x: across[0], y: down[0] }, Pixel { x: across[across.size - 1], y: down[down.size - 1] })
+}
+
+fn expect_both_centered_in_frame(tab: BrowserTab) {
+  for selector in [".map .outline", ".rival-outline"] {
+    (start, end) = extent(tab, selector)
+    expect start.x >= 0.0 and start.y >= 0.0
+    expect (start.x + end.x).is_near(1000.0, 0.11) and (start.y + end.y).is_near(520.0, 0.11)
+  }
+}
+
+// Where a route's strokes leave off, without the next one going on from there.
+fn breaks(tab: BrowserTab, selector: Str) -> List<(Pixel, Pixel)> {
+  strokes = drawn_lines(tab, selector)
+  expect strokes.all(stroke => (stroke[1].x - stroke[0].x).abs() < 15.0)
+  List
+    .filled_by(strokes.size - 1, at => (strokes[at][1], strokes[at + 1][0]))
+    .filter(((end, next)) => not is_at(end, next))
+}
+
+fn is_on(tab: BrowserTab, outline: Str, pixel: Pixel) -> Bool {
+  drawn_lines(tab, outline)[0].any(corner => (corner.x - pixel.x).hypot(corner.y - pixel.y) < 2.0)
+}
+
+test "nothing is compared as the page opens, and any standard or kept design can be" {
+  tab = open_tab("/")
+  keep_as(tab, "Nothing")
+  tab.type("Compare with", "Mercator")
+  expect tab.count(css(".rival-outline")) == 1
+  tab.reload()
+  expect tab.value("Compare with") == "" and tab.count(css(".rival-outline")) == 0
+  expect tab.count(css(".compare-with option")) == 1 + 7 + 1
+}
+
+test "Mercator is drawn at Robinson's scale, and both are in the frame" {
+  tab = open_tab("/")
+  tab.type("Compare with", "Mercator")
+  expect tab.texts(css(".map-panel .rival-key")) == ["Mercator: outline, 30° grid and route"]
+  expect_both_centered_in_frame(tab)
+  (own, other) = (extent(tab, ".map .outline").0, extent(tab, ".rival-outline").0)
+  expect ((500.0 - other.x) / (500.0 - own.x)).to_fixed(2) == "1.18"
+  expect ((260.0 - other.y) / (260.0 - own.y)).to_fixed(2) == "2.06"
+}
+
+test "the widest and the tallest maps both fit, whichever is the student's" {
+  (wide, tall) = (jagged([255], [0]), jagged([0], [255]))
+  (other, own) = each((wide, tall), (tall, wide))
+  tab = open_tab(link_to(other))
+  keep_as(tab, "Other")
+  tab.visit(link_to(own))
+  tab.type("Compare with", "Other")
+  expect_both_centered_in_frame(tab)
+}
+
+test "the chosen route is split on both maps, each at its own edge, or on neither" {
+  tab = open_tab("/")
+  tab.type("Compare with", "Mercator")
+  expect breaks(tab, ".rival-route").is_empty()
+  tab.click(css(".card-second"))
+  for (route, outline, not_outline) in [
+    (".route-second", ".map .outline", ".rival-outline"),
+    (".rival-route", ".rival-outline", ".map .outline"),
+  ] {
+    [(end, next)] = breaks(tab, route) else panic("there should be one break")
+    expect is_on(tab, outline, end) and not is_on(tab, not_outline, end)
+    expect is_at(next, Pixel { x: 1000.0 - end.x, y: end.y })
+  }
+
+  tab.type("Central meridian", "180")
+  expect breaks(tab, ".route-second").is_empty() and breaks(tab, ".rival-route").is_empty()
+  tab.click("Routes")
+  expect tab.count(css(".rival-route")) == 0 and tab.count(css(".rival-outline")) == 1
+}
+
+test "the other grid has a line every 30°, and follows Center" {
+  tab = open_tab("/")
+  start_from(tab, "Sinusoidal")
+  tab.type("Compare with", "Plate carrée")
+  tab.type("Central meridian", "10")
+  grid = drawn_lines(tab, ".rival-grid")
+  expect grid[..5].map(line => line[0].y) == [412.0, 336.0, 260.0, 184.0, 108.0]
+
+  // A degree is 912/360 units, so the prime meridian is at 474.7.
+  expect grid[5..].map(line => line[0].x).sorted_by(x => x)
+    == List.filled_by(12, at => (94.7 + 76.0 * F64(at)).round_to(1))
+}
+
+test "handles, pins and pointing work on the student's map, at the scale that it's shrunk to" {
+  tab = square_grid_tab()
+  tab.type("Compare with", "Mercator")
+  (start, _) = extent(tab, ".map .outline")
+  zoom = tab.bounding_box(css(".map")).width / 1000.0
+  degree = (500.0 - start.x) / 180.0 * zoom
+  tab.point_at(css(".map"), 500.0 * zoom + 60.0 * degree, 260.0 * zoom + 30.0 * degree)
+  expect tab.texts(css(".place")) == ["30°S, 60°E"]
+
+  helpers.drag_by(tab, css(".pin-b"), -10.0 * degree, 20.0 * degree)
+  expect tab.texts(css(".card-first .ends")) == ["42°N, 78°W → 20°N, 74°E"]
+  helpers.pull(tab, "Length at 60°, on the map", -45.0 * degree, 0.0)
+  expect helpers.reading(tab, "Length at 60°") == "0.75"
+  expect_both_centered_in_frame(tab)
+}
+
+test "a comparison changes no label, Undo, link or export" {
+  tab = open_tab("/")
+  var seen = List<(Text, Text)>()
+  for other in ["Nothing", "Equal Earth"] {
+    tab.type("Compare with", other)
+    expect not tab.is_visible("Equal area") and tab.is_disabled("Undo")
+    for button in ["Export table", "Download CSV", "Close"] { tab.click(button) }
+    seen.push((copied_link(tab), tab.downloads().last()?.text() else panic("it was downloaded")))
+  }
+
+  expect seen[0] == seen[1] and map_title(tab) == "Robinson"
+}
+
+test "a comparison follows its entry in any tab, and ends when that's deleted" {
+  (first, second) = (square_grid_tab(), open_tab("/"))
+  for name in ["One", "Two"] { keep_as(first, name) }
+  second.click("Open One")
+  second.type("Compare with", "One")
+  expect drawn_lines(second, ".rival-outline") == drawn_lines(second, ".map .outline")
+
+  rename_to(first, "One", "First")
+  start_from(first, "Sinusoidal")
+  keep_as(first, "FIRST")
+  answer(first, "Replace")
+  expect second.texts(css(".map-panel .rival-key b")) == ["FIRST"]
+  expect drawn_lines(second, ".rival-outline") == drawn_lines(first, ".map .outline")
+
+  link = copied_link(second)
+  delete_entry(first, "FIRST")
+  keep_as(first, "FIRST")
+  expect second.value("Compare with") == "" and second.count(css(".rival-outline")) == 0
+  expect copied_link(second) == link
+}
