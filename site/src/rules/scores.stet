@@ -69,3 +69,13 @@ pub fn Scores.text(self, measure: Measure) -> Text { "{@of(measure).to_fixed(1)}
 pub fn Scores.standards_beaten(self, measure: Measure) -> Int {
   standard_scores.count(other => @of(measure) < other.of(measure))
 }
+
+// This score minus the other's, both as they're shown, in tenths.
+pub fn Scores.tenths_over(self, other: Scores, measure: Measure) -> Int {
+  ((@of(measure) - other.of(measure)) * 10.0).round().to_int_clamped()
+}
+
+pub fn difference_text(tenths: Int) -> Text {
+  size = "{tenths.abs() / 10}.{tenths.abs() % 10}"
+  if tenths > 0 { "+{size}, worse" } else if tenths < 0 { "−{size}, better" } else { "same" }
+}

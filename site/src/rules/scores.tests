@@ -24,3 +24,16 @@ test "a tie doesn't count as beating a standard" {
   expect of_standard(:sinusoidal).standards_beaten(:angle) == 0
   expect of_standard(:mercator).standards_beaten(:angle) == 6
 }
+
+test "a difference is between the scores as they're shown, and not the exact ones" {
+  (mine, other, text) = each(
+    (1.04, 0.96, "same"),
+    (1.06, 1.04, "+0.1, worse"),
+    (1.04, 1.06, "−0.1, better"),
+    (0.3, 0.1, "+0.2, worse"),
+    (0.0, 178.3, "−178.3, better"),
+  )
+
+  tenths = Scores { angle: mine }.tenths_over(Scores { angle: other }, :angle)
+  expect difference_text(tenths) == text
+}

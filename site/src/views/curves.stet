@@ -3,11 +3,13 @@ import icons { Icon }
 import ../drawing/plots
 import ../drawing/sheet { grid_step }
 import ../editor
+import ../rivals
 import ../rules/design { Curve, Reach }
 import ../rules/globe
 import ../rules/handles { Handle }
 import ./grip { Grip }
 import ./lock { Lock }
+import ./rival { RivalKey }
 
 pub view Curves() {
   <section class="panel curves" aria-label="Curves">
@@ -20,6 +22,7 @@ pub view Curves() {
       <Plot curve={:length} hint="of each parallel"/>
       <Plot curve={:spacing} hint="sets the heights"/>
     </div>
+    <RivalKey parts="length and spacing"/>
     <Lock/>
     <div class="tools">
       <span class="eyebrow">"Reach"</span>
@@ -59,6 +62,7 @@ view Plot(curve: Curve, hint: Str) {
       <path class="region" d={plots.region(curve, @map)}/>
       <path class="wanted" d={plots.equal_area_line(curve, @map)}/>
       <path class="curve" d={plots.line(curve, @map)}/>
+      if rivals.chosen is some(rival) { <path class="rival-curve" d={plots.line(curve, rival.map)}/> }
     </svg>
     for parallel in 0..=90 by grid_step {
       handle = Handle.on_curve(curve, parallel)

@@ -1,8 +1,8 @@
-import test_tabs { BrowserTab, css, open_tab, wait }
+import test_tabs { BrowserTab, css, open_tab }
 import ../drawing/paths { Pixel }
 import ../helpers {
-  answer, copied_link, delete_entry, drawn_lines, is_at, keep_as, link_to, map_title, placed_at,
-  rename_to, square_grid_tab, start_from,
+  answer, copied_link, delete_entry, drawn_lines, is_at, keep_as, link_to, map_title, rename_to,
+  square_grid_tab, start_from,
 }
 import ../rules/samples { jagged }
 
@@ -148,4 +148,31 @@ test "a comparison follows its entry in any tab, and ends when that's deleted" {
   keep_as(first, "FIRST")
   expect second.value("Compare with") == "" and second.count(css(".rival-outline")) == 0
   expect copied_link(second) == link
+}
+
+test "each score card adds the student's figure minus the other's" {
+  tab = open_tab("/")
+  expect tab.count(css(".difference")) == 0
+  tab.type("Compare with", "Equal Earth")
+  expect tab.texts(css(".difference")) == ["+19.4, worse", "−7.9, better", "−10.6, better"]
+  start_from(tab, "Equal Earth")
+  expect tab.texts(css(".difference")) == ["same", "same", "same"]
+
+  // The plate carrée has 57.1%, 16.8° and 28.5%, and Equal Earth 0.0%, 29.1° and 37.3%.
+  keep_as(tab, "Mine")
+  tab.type("Compare with", "Mine")
+  start_from(tab, "Plate carrée")
+  expect tab.texts(css(".difference")) == ["+57.1, worse", "−12.3, better", "−8.8, better"]
+}
+
+test "the other projection's curves are on the plots" {
+  tab = open_tab("/")
+  start_from(tab, "Mollweide")
+  curves = [".length .curve", ".spacing .curve"].map(selector => drawn_lines(tab, selector))
+  start_from(tab, "Mercator")
+  expect tab.count(css(".rival-curve")) == 0
+  tab.type("Compare with", "Mollweide")
+  expect drawn_lines(tab, ".length .rival-curve") == curves[0]
+  expect drawn_lines(tab, ".spacing .rival-curve") == curves[1]
+  expect tab.texts(css(".curves .rival-key")) == ["Mollweide: length and spacing"]
 }

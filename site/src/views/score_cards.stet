@@ -1,5 +1,6 @@
 // A card for each score, with a scale that shows where the standard projections fall.
 import ../editor
+import ../rivals { Rival }
 import ../rules/scores { Measure, Scores }
 import ../rules/standards { Standard }
 
@@ -20,6 +21,7 @@ view ScoreCard(measure: Measure) {
         "beats {editor.score.standards_beaten(measure)} of {Standard.all.size} standards"
       </small>
     </p>
+    if rivals.chosen is some(rival) { <Difference rival={rival} measure={measure}/> }
     <div class="scale" aria-hidden="true">
       for standard in Standard.all {
         other = scores.of_standard(standard)
@@ -31,6 +33,17 @@ view ScoreCard(measure: Measure) {
       <b style.left="{along_scale(editor.score, measure)}%"></b>
     </div>
   </div>
+}
+
+view Difference(rival: Rival, measure: Measure) {
+  live tenths = editor.score.tenths_over(rival.score, measure)
+
+  <p class="against">
+    <span class="difference" class.better={@tenths < 0} class.worse={@tenths > 0}>
+      {scores.difference_text(@tenths)}
+    </span>
+    <span class="rival-name">"vs {rival.name}"</span>
+  </p>
 }
 
 // How far along its scale a score is, as a percentage. One that's off the scale stays at the end.
