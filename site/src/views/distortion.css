@@ -1,4 +1,4 @@
-.ellipse, .round { --shade: rgb(255 150 115 / 0.34); }
+.ellipse, .round { --shade: var(--ellipse-fill, rgb(255 150 115 / 0.34)); }
 .ellipse { fill: var(--shade); stroke: var(--ellipse); stroke-width: 1; vector-effect: non-scaling-stroke; }
 
 .shade { fill: var(--shade, none); fill-rule: evenodd; }

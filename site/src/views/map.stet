@@ -59,10 +59,10 @@ pub view WorldMap() {
       <clipPath id="map-edge"><path d={@outline}/></clipPath>
       <path class="sea" d={@outline}/>
       <g clip-path="url(#map-edge)">
+        <Shading/>
         for index, land in world.lands key index {
           <path class="land land-{index}" d={viewer.paper.coast(land)}/>
         }
-        <Shading/>
         <path class="grid" d={viewer.paper.grid()}/>
         <path class="equator" d={viewer.paper.parallel(0)}/>
         if viewer.shows_ellipses { <Ellipses/> }

@@ -83,3 +83,12 @@ test "the most extreme maps that a link can hold are drawn in order, and can be 
     }
   }
 }
+
+test "the lands and the ellipses are drawn over the shading" {
+  tab = square_grid_tab()
+  tab.click(css(".options button", text: each("Area", "Angle")))
+  for part in [".land", ".ellipse"] {
+    expect tab.count(css(".map .shade ~ {part}")) == tab.count(css(".map {part}")) > 0
+    expect tab.count(css(".map {part} ~ .shade")) == 0
+  }
+}

@@ -12,6 +12,7 @@ h2 { flex: 1; max-width: 100%; overflow: hidden; text-overflow: ellipsis; white-
 .meridian input { flex: 1; min-width: 0; }
 .longitude { width: 2.8rem; font-size: 0.85rem; font-variant-numeric: tabular-nums; }
 
-/* Under shading the map turns gray, so that its colors match the key. */
-.shaded { --sea: light-dark(#ffffff, #232d35); }
-.shaded :global(.land) { fill: light-dark(#e6e4df, #46525b); }
+/* Under shading the map loses its own colors, so that what's left matches the key. The lands lie
+   over the shading, and let it through. */
+.shaded { --sea: light-dark(#ffffff, #232d35); --ellipse: var(--ink); --ellipse-fill: color-mix(in srgb, var(--panel) 50%, transparent); }
+.shaded :global(.land) { fill: color-mix(in srgb, var(--ink) 24%, transparent); stroke: var(--ink); stroke-width: 1.1; }
