@@ -80,6 +80,13 @@ pub fn Sheet.grid(self, step: Int = grid_step) -> Text {
   path
 }
 
+// As many of the grid's meridians as can be labeled, if each label takes `room` along the equator.
+pub fn Sheet.labeled_longitudes(self, room: F64) -> List<Longitude> {
+  step =
+    [30, 60, 90, 180].first_where(step => @pixel(0, step * degree).x - width / 2.0 >= room) else 360
+  List.filled_by(360 / step, at => globe.standard_longitude(at * step * degree))
+}
+
 // A land that lies across the edge is drawn at both sides, and the outline clips what's outside.
 pub fn Sheet.coast(self, land: Land) -> Text {
   middle = land.middle.seen_from(@meridian).longitude

@@ -68,3 +68,9 @@ test "the grid's meridians turn with the lands" {
   expect grid.contains("M490,440L") and not grid.contains("M510,440L")
   expect grid.contains("M140,140L860,140")  // This is the parallel at 60°N.
 }
+
+test "longitudes are labeled less often on a map that has less room" {
+  (room, labeled) = each((59.0, 12), (61.0, 6), (121.0, 4), (181.0, 2), (361.0, 1))
+  longitudes = square_sheet(meridian: 5_00).labeled_longitudes(room)
+  expect longitudes.size == labeled and longitudes[0] == 0
+}

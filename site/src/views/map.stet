@@ -9,6 +9,7 @@ import ../rules/world
 import ../travel { Carry }
 import ../viewer
 import ./distortion { Ellipses, Shading }
+import ./longitudes { Longitudes }
 import ./map_grips { MapGrips, Ruler }
 import ./probe { ProbeEllipse }
 import ./rival { RivalMap }
@@ -74,6 +75,7 @@ pub view WorldMap() {
       </g>
       <path class="outline" d={@outline}/>
       if viewer.rival_paper is some(paper) { <RivalMap paper={paper}/> }
+      <Longitudes/>
       if viewer.shows_routes { <RouteLines/> }
       <Ruler/>
     </svg>

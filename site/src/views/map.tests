@@ -92,3 +92,26 @@ test "the lands and the ellipses are drawn over the shading" {
     expect tab.count(css(".map {part} ~ .shade")) == 0
   }
 }
+
+test "each longitude's label is at its meridian, and follows Center" {
+  tab = square_grid_tab()
+  expect tab.texts(css(".close text")) == [
+    "0°", "30°E", "60°E", "90°E", "120°E", "150°E", "180°", "150°W", "120°W", "90°W", "60°W",
+    "30°W",
+  ]
+
+  for (center, label, x) in [("0", "60°E", 652), ("90", "60°E", 424), ("90", "150°W", 804)] {
+    tab.type("Central meridian", center)
+    expect tab.attribute(css(".close text", text: label), "transform") == "translate({x},260)"
+  }
+}
+
+test "the longitudes' labels are clear of each other, on a phone too" {
+  tab = open_tab("/")
+  tab.type("Compare with", each("Nothing", "Mercator"))
+  (width, selector) = each((1280, ".close text"), (360, ".sparse text"))
+  tab.resize(width, 800)
+  boxes = tab.bounding_boxes(css(selector))
+  expect boxes.size >= 4 and boxes.all(box => box.height >= 8.0)
+  for at, box in boxes { expect not boxes[..at].any(other => box.overlaps(other)) }
+}
