@@ -12,6 +12,9 @@ h2 { flex: 1; max-width: 100%; overflow: hidden; text-overflow: ellipsis; white-
 .meridian input { flex: 1; min-width: 0; }
 .longitude { width: 2.8rem; font-size: 0.85rem; font-variant-numeric: tabular-nums; }
 
+footer { display: flex; flex-wrap: wrap; align-items: center; justify-content: space-between; gap: 0.2rem 1rem; }
+.cap-note { font-size: 0.78rem; font-style: italic; }
+
 /* Under shading the map loses its own colors, so that what's left matches the key. The lands lie
    over the shading, and let it through. */
 .shaded { --sea: light-dark(#ffffff, #232d35); --ellipse: var(--ink); --ellipse-fill: color-mix(in srgb, var(--panel) 50%, transparent); }

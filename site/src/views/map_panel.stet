@@ -1,6 +1,8 @@
 // The map, with its title above it and its options below.
 import ../editor
+import ../rivals
 import ../rules/globe { degree }
+import ../rules/standards { Standard }
 import ../viewer { Shading }
 import ./distortion { Key }
 import ./lock { AreaLabel }
@@ -16,8 +18,16 @@ pub view MapPanel() {
     <WorldMap/>
     <Key/>
     <MapOptions/>
-    <CompareWith/>
+    <footer><CompareWith/><MercatorNote/></footer>
   </section>
+}
+
+// It stays until a drag is over, so that nothing shifts under the pointer.
+view MercatorNote() {
+  mercator = Standard.mercator.projection()
+  if viewer.resting_map == mercator or rivals.chosen?.map == mercator {
+    <small class="cap-note">"Mercator is capped past 70°."</small>
+  }
 }
 
 view MapOptions() {

@@ -176,3 +176,18 @@ test "the other projection's curves are on the plots" {
   expect drawn_lines(tab, ".spacing .rival-curve") == curves[1]
   expect tab.texts(css(".curves .rival-key")) == ["Mollweide: length and spacing"]
 }
+
+test "the map says that Mercator is capped, just while it's showing or compared with" {
+  tab = open_tab("/")
+  note = "Mercator is capped past 70°."
+  expect not tab.is_visible(note)
+  start_from(tab, "Mercator")
+  keep_as(tab, "Copy")
+  expect tab.is_visible(note)
+  tab.press_in("Length at 45°", "left")
+  expect not tab.is_visible(note)
+  for (other, is_noted) in [("Mercator", true), ("Robinson", false), ("Copy", true)] {
+    tab.type("Compare with", other)
+    expect tab.is_visible(note) == is_noted
+  }
+}
