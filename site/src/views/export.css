@@ -3,3 +3,6 @@ header { display: flex; flex-wrap: wrap; align-items: center; justify-content: s
 h2 { margin: 0; color: var(--ink); font-size: 1.4rem; }
 select { width: auto; }
 .preview { height: min(26rem, 50dvh); max-height: min(26rem, 50dvh); }
+
+/* The columns share any spare room, which would otherwise all go to the last. */
+.preview :global(th) { width: auto; }

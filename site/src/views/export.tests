@@ -29,3 +29,12 @@ test "the grid's points can be exported instead, and the dialog closes" {
   tab.press("escape")
   expect not tab.is_visible("Download CSV")
 }
+
+test "the preview's last column is no further from its neighbor than the others are" {
+  tab = square_grid_tab()
+  tab.click("Export table")
+  tab.type("Rows", each("Parallels, every 5°", "Grid points, every 15°"))
+  widths = tab.bounding_boxes(css(".preview th")).map(box => box.width)
+  expect widths.size >= 6 and widths.all(width => width.is_near(widths[0], 2.0))
+  expect widths.sum() <= tab.bounding_box(css(".preview")).width + 1.0
+}
