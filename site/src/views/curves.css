@@ -26,7 +26,7 @@ path { fill: none; vector-effect: non-scaling-stroke; stroke-linejoin: round; }
 .region { fill: var(--tint); opacity: 0.12; }
 .curve { stroke: var(--tint); stroke-width: 2.5; }
 .wanted { stroke: var(--good); stroke-width: 1.5; stroke-dasharray: 4 3; }
-.rival-curve { stroke: var(--rival-tint); stroke-width: 1.5; }
+.rival-curve { stroke: var(--rival-tint); stroke-width: 2; }
 
 .tools { display: flex; flex-wrap: wrap; align-items: center; gap: 0.5rem; }
 .smooth { margin-inline-start: auto; }

@@ -4,8 +4,8 @@ import ../viewer
 
 // The drawing shrinks with the screen, so a phone has fewer and larger labels.
 pub view Longitudes() {
-  <g class="longitudes close"><Labels room={44.0}/></g>
-  <g class="longitudes sparse"><Labels room={90.0}/></g>
+  <g class="longitudes close"><Labels room={54.0}/></g>
+  <g class="longitudes sparse"><Labels room={100.0}/></g>
 }
 
 view Labels(room: F64) {
