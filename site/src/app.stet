@@ -6,6 +6,7 @@ import widgets/shortcuts
 import widgets/toasts
 import widgets/tooltips
 import ./editor
+import ./library
 import ./sharing
 import ./travel
 import ./views/compare { Comparison }
@@ -21,6 +22,10 @@ import ./views/score_cards { ScoreCards }
 import ./views/starts { Starts }
 
 const config = site.Config { base: "./" }
+
+// Nothing else on the page changes a kept design.
+claim never uses library.store except [library.keep, library.rename]
+claim never uses library.erase except [library.delete]
 
 type Command = undo | redo | cancel
 

@@ -40,11 +40,20 @@ fn read_again() {
 }
 
 fn store(entry: Entry) {
+  claim before Storage.set(_, key, text) {
+    key == prefix + entry.id and text == entry_code.write(entry)
+  }
+
+  claim if succeeds { Storage.set returned true }
+
   if not Storage.set(area, prefix + entry.id, entry_code.write(entry)) { fail Refusal.not_stored }
   read_again()
 }
 
 fn erase(id: Str) {
+  claim before Storage.set(_, key, _) { key == prefix + id }
+  claim if succeeds { Storage.set returned true }
+
   if not Storage.set(area, prefix + id, none) { fail Refusal.not_stored }
   read_again()
 }

@@ -1,4 +1,4 @@
-import test_tabs { BrowserTab, css, open_tab }
+import test_tabs { BrowserTab, css, open_tab, wait }
 import ./helpers {
   answer, chosen_start, copied_link, delete_entry, keep_as, kept_names, link_to, map_title,
   rename_to, start_from,
@@ -184,4 +184,22 @@ test "if two tabs take the last place and the same name at once, both entries st
   expect kept_names(tab)[9..] == ["Try 10", "Try 11", "Last", "Last"]
   keep_as(tab, "More")
   expect kept_names(tab).size == 13
+}
+
+// This area is copied to IndexedDB, to be put back after a crash. `--browser` tries the real one.
+test "an old copy doesn't undo a deletion or a replacement, in any tab" {
+  set_time_limit(120s)
+  (tab, other) = (tab_with([("One", "Mollweide"), ("Two", "Sinusoidal")]), open_tab("/"))
+  wait(5s)
+  delete_entry(tab, "One")
+  start_from(other, "Mercator")
+  keep_as(other, "Two")
+  answer(other, "Replace")
+  wait(each(0s, 5s))
+  for closing in [tab, other] { closing.close() }
+
+  next = open_tab("/")
+  wait(5s)
+  expect kept_names(next) == ["Two"]
+  expect_to_open(next, "Two", "Mercator")
 }

@@ -24,10 +24,8 @@ pub live probe = Place.snapped(@aim.latitude, @aim.longitude)
 // if it would otherwise leave the frame.
 pub live resting_map = editor.drag?.before.map else editor.current.map
 
-pub live resting_scale = min(
-  sheet.fitting_scale(@resting_map),
-  sheet.fitting_scale(rivals.chosen?.map else @resting_map),
-)
+pub live resting_scale =
+  min(sheet.fitting_scale(@resting_map), sheet.fitting_scale(rivals.chosen?.map else @resting_map))
 
 pub live paper = Sheet {
   map: editor.current.map,

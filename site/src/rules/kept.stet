@@ -99,5 +99,14 @@ pub fn with_id(entries: [Entry], id: Str) -> Entry? { entries.first_where(entry 
 
 // The first entry that has this projection and this lock.
 pub fn matching(entries: [Entry], design: Design) -> Entry? {
+  claim (result is none) == every entry in entries { entry.design != design }
+  claim if result is some(found) {
+    any at in 0..entries.size {
+      entries[at] == found
+        and found.design == design
+        and every older in 0..at { entries[older].design != design }
+    }
+  }
+
   entries.first_where(entry => entry.design == design)
 }

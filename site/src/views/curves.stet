@@ -60,7 +60,9 @@ view Plot(curve: Curve, hint: Str) {
       }
       for third in 0..=3 { <path class="rule" d="M{F64(third) * 100.0 / 3.0},0V100"/> }
       <path class="region" d={plots.region(curve, @map)}/>
-      if rivals.chosen is some(rival) { <path class="rival-curve" d={plots.line(curve, rival.map)}/> }
+      if rivals.chosen is some(rival) {
+        <path class="rival-curve" d={plots.line(curve, rival.map)}/>
+      }
       <path class="wanted" d={plots.equal_area_line(curve, @map)}/>
       <path class="curve" d={plots.line(curve, @map)}/>
     </svg>

@@ -10,7 +10,12 @@ import ./map { WorldMap }
 import ./rival { CompareWith }
 
 pub view MapPanel() {
-  <section id="map-panel" class="panel map-panel" class.shaded={viewer.shading != :plain} aria-label="Map">
+  <section
+    id="map-panel"
+    class="panel map-panel"
+    class.shaded={viewer.shading != :plain}
+    aria-label="Map"
+  >
     <header>
       <h2>{editor.entry?.name else editor.standard?.title else "Your projection"}</h2>
       <AreaLabel/>
@@ -25,6 +30,7 @@ pub view MapPanel() {
 // It stays until a drag is over, so that nothing shifts under the pointer.
 view MercatorNote() {
   mercator = Standard.mercator.projection()
+
   if viewer.resting_map == mercator or rivals.chosen?.map == mercator {
     <small class="cap-note">"Mercator is capped past 70°."</small>
   }

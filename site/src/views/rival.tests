@@ -191,3 +191,12 @@ test "the map says that Mercator is capped, just while it's showing or compared 
     expect tab.is_visible(note) == is_noted
   }
 }
+
+test "the keys choose what to compare with, and Undo still works from there" {
+  tab = open_tab("/")
+  start_from(tab, "Mollweide")
+  tab.press_in("Compare with", "down")
+  expect tab.texts(css(".map-panel .rival-key b")) == ["Plate carrée"]
+  tab.press("ctrl+z")
+  expect map_title(tab) == "Robinson" and tab.value("Compare with") == "plate_carree"
+}
