@@ -44,7 +44,8 @@ the verdict is "equal area" exactly when every band is within 1% of its true are
 count of failures is right. It's proved too that the map's points then enclose that area between any
 two meridians, and that a band is classed as "true" for the shading just when it passes. A band's
 true area is taken from a table of the cosines at its two sides, which is only tested. So is showing
-the verdict and the shading, on maps that pass or fail by a millionth.
+the verdict and the shading, on maps that pass or fail by a millionth. A kept design's label isn't
+stored: the same check is run on its own projection, and showing that is only tested too.
 
 **The lock holds.** It's proved that a locked design always passes that check, that bending and
 smoothing never turn the lock off, and that locking keeps the lengths. Without the lock, it's proved
@@ -60,20 +61,28 @@ beyond a pull still move up or down together. What happens inside the reach is o
 its points in turn, and end at the other pin, and that none spans more than half the world's
 longitudes. They only break from one edge to the same latitude on the other, where the step between
 two points meets it, and a route counts as split just when they do. That those points follow the
-great circle is only tested. So is drawing the strokes and the pins, and what the card says.
+great circle is only tested. So is drawing the strokes, on your map and on one that you compare it
+with, and so are the pins and what the card says.
 
 **A link or a saved design opens exactly as it was.** It's proved that every design's code reads
 back as that design, lock included. A code that's been made up can't get round the rules above.
 Putting the code in the address or the browser's storage, and fetching it again, is only tested.
 
 **A kept design stays as it was kept,** until that very entry is replaced or deleted. Nothing else,
-in any tab, changes or loses it.
+in any tab, changes or loses it. It's proved that an entry's text reads back with the same name,
+place, projection and lock. It's proved that a name is refused just when the rules below say so,
+that a new name comes last and overwrites nothing, that a name in use replaces that entry in its
+place, and that renaming changes only the name. It's proved too that storing or erasing an entry
+writes only that entry's key, and fails unless the browser took it, and the compiler checks that
+only keeping, renaming and deleting call for that. The rest is only tested: which names count as the
+same, asking first, reading the list back oldest first, noticing damage, and hearing other tabs.
 
 The rest is only tested: the standards, against their published coordinates; the ellipses, scores,
 challenges and shortest distances, against worked answers; a straight line's length, against the
 rhumb line and a slow sum, to 1 km on the standards and 0.5% on the most jagged maps; Undo, Redo and
-what's saved, against a plain list of designs, in one tab and in two; a run of arrow keys, against
-one drag; and the other handlers and the export, by page tests.
+what's saved, against a plain list of designs, in one tab and in two, and with kept designs too; a
+run of arrow keys, against one drag; and comparing, the other handlers and the export, by page
+tests.
 
 The proofs are about calls that return. It's proved that finding a place's point can't panic.
 Elsewhere, any sum or index that the compiler couldn't prove safe is checked as the page runs, and
@@ -91,6 +100,7 @@ that the loops come to an end, such as the one that traces a route, is only test
   don't retrace their steps. That shows most near a pole with the lock on, where a little of one
   curve is worth a lot of the other: on Equal Earth with Medium reach, dragging "Spacing at 75°" out
   by 0.01, letting go and dragging it back takes the pole's length from 0.51 to 0.34.
+- Longitudes are labeled along the equator, every 30° where there's room, and less often otherwise.
 - A route between opposite ends of the globe sets off north. Its card says that it's one of many,
   and not whether it's split.
 - The scores are means over the globe, weighted by area. For area and distance, half the true size
@@ -112,11 +122,11 @@ that the loops come to an end, such as the one that traces a route, is only test
 - If another tab changes an entry while you're being asked about it, you're asked again. If the name
   has come free by then, the design is kept as a new entry.
 - While the projection and its lock are those of an entry, the map's title is its name. The oldest
-  match wins, even over a standard.
+  match wins, even over a standard. Opening an entry on a narrow screen scrolls to the map.
 - Each entry is stored by itself. A damaged one is left out with a notice, and takes up neither a
   place nor a name, but its text is never erased. A change that the browser can't store is refused.
 - If two tabs keep a design within the same few milliseconds, both are kept, even if that makes 13
-  or repeats a name.
+  or repeats a name. If they change the very same entry in that time, the later change wins.
 - Kept designs are in the chart and the table, but don't count as standards to beat.
 
 ### Comparing
@@ -131,10 +141,13 @@ that the loops come to an end, such as the one that traces a route, is only test
 ## The code
 
 In site/src, `rules/` has the mathematics and the claims, and `drawing/` turns that into SVG paths.
-Neither has any state. `editor`, `viewer` and `travel` hold the state, `sharing` handles links, and
-`views/` has the markup, with a style sheet beside each view.
+Neither has any state. `editor`, `viewer` and `travel` hold the state, `library` stores the kept
+designs, `rivals` has what the design is compared with, `sharing` handles links, and `views/` has
+the markup, with a style sheet beside each view.
 
 It uses Stet's look, data tables, undo, dialog, toasts, tooltips, shortcuts and icons. It leaves out
 extra/zoomable, since the whole map has to stay in sight while it's bent, and a drag on it already
 moves handles and pins. It also leaves out extra/panes, since the map's height follows its width,
-and the columns have to stack on a phone.
+and the columns have to stack on a phone. "Compare with" is the browser's own select, and not the one
+in widgets/menus, since its options are plain names. Kept designs don't use `storage.records`, which
+shows a change before it's been stored.
