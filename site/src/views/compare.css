@@ -29,7 +29,7 @@ figcaption { font-size: inherit; text-align: center; }
 .chart:has(.kept) { min-height: 20rem; }
 .chart svg { position: absolute; width: 100%; height: 100%; overflow: visible; }
 .chart path { stroke: var(--kept-tint); opacity: 0.45; vector-effect: non-scaling-stroke; }
-.kept-name { overflow: hidden; padding-inline-start: 0.15rem; translate: 0 -50%; color: var(--kept-tint); font-weight: 600; line-height: 1.2; text-overflow: ellipsis; text-shadow: 0 0 2px var(--panel), 0 0 2px var(--panel); }
+.kept-name { overflow: hidden; padding-inline: 0.15rem; border-radius: 0.2rem; translate: 0 -50%; color: var(--kept-tint); font-weight: 600; line-height: 1.2; text-overflow: ellipsis; background: var(--panel); }
 
 /* These labels would otherwise collide, or run off the chart. */
 .dot-gall_peters span { margin-top: -0.35rem; }

@@ -200,3 +200,11 @@ test "the keys choose what to compare with, and Undo still works from there" {
   tab.press("ctrl+z")
   expect map_title(tab) == "Robinson" and tab.value("Compare with") == "plate_carree"
 }
+
+test "the largest scores that a link can hold still fit a phone, kept and compared" {
+  tab = open_tab(link_to(jagged([0, 255], [255, 0])))
+  tab.resize(360, 740)
+  keep_as(tab, "Jagged")
+  tab.type("Compare with", "Robinson")
+  expect not tab.overflows_horizontally(css("html"))
+}

@@ -19,6 +19,7 @@ b { width: 0.85rem; height: 0.85rem; border: 2px solid var(--panel); background:
 @media (width < 44rem) {
   .score h2 { font-size: 0.62rem; letter-spacing: 0; }
   strong { font-size: 1.3rem; }
+  strong, .difference { overflow-wrap: anywhere; }
   .against { flex-direction: column; font-size: 0.8rem; white-space: normal; }
   .rival-name { white-space: nowrap; }
 }
