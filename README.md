@@ -21,7 +21,7 @@ has only been tried in Chromium.
 - **Keep design** adds the projection and its lock to **My designs**, under a name. Press an entry
   to open it, which is one step to undo. The list holds 12, and all tabs share it.
 - **Compare with** draws a standard or a kept design over your map and your curves, at the same
-  scale, and adds the difference to each score.
+  scale, and adds the difference to each score. **Blend** bends your map halfway to that one.
 - **Export table** gives the parallels or the grid's points as CSV, and **Copy link** gives an
   address that holds the whole projection.
 
@@ -124,10 +124,12 @@ that the loops come to an end, such as the one that traces a route, is only test
 - While the projection and its lock are those of an entry, the map's title is its name. The oldest
   match wins, even over a standard. Opening an entry on a narrow screen scrolls to the map.
 - Each entry is stored by itself. A damaged one is left out with a notice, and takes up neither a
-  place nor a name, but its text is never erased. A change that the browser can't store is refused.
+  place nor a name, but its text is never erased, and there's no button to discard it. A change
+  that the browser can't store is refused.
 - If two tabs keep a design within the same few milliseconds, both are kept, even if that makes 13
   or repeats a name. If they change the very same entry in that time, the later change wins.
-- Kept designs are in the chart and the table, but don't count as standards to beat.
+- Kept designs are in the chart and the table, but don't count as standards to beat. A name that's
+  too long for the chart loses its middle, and keeps its end.
 
 ### Comparing
 
@@ -135,8 +137,22 @@ that the loops come to an end, such as the one that traces a route, is only test
   Pins, handles and pointing belong to yours.
 - A difference is your score minus the other's, as both are shown.
 - The comparison follows an entry that's renamed or replaced, and ends if it's deleted. It isn't
-  saved, and never affects the design, the label, Undo, a link or an export.
+  saved, and until Blend is pressed it never affects the design, the label, Undo, a link or an
+  export.
 - The note on Mercator's cap also shows for a kept copy of Mercator.
+
+### Blending
+
+- Each length and each spacing becomes the mean of the two, to the nearest millionth, with halves
+  rounded up. Reach makes no difference, and nor does the lock of the design that you compare with.
+- **With your lock on, the lock comes first.** The mean of two maps is seldom equal-area, even if
+  both of them are. If it passes the check, it's used as it is. If not, the lengths go halfway and
+  the spacings follow them, as in a drag. Unlock first to get the plain mean.
+- A blend is one step to undo, which brings back exactly the design before it, and it's saved like
+  any other bend. It never changes the other projection, a kept design or another control.
+- Blend is disabled while nothing is compared, or both projections are the same. A press can still
+  change nothing, and then isn't a step: when your numbers are at most a millionth above the
+  other's, or when area is locked and only the spacings differ.
 
 ## The code
 
