@@ -178,6 +178,24 @@ pub fn Design.raised(self, parallel: Parallel, target: Int, reach: Reach) -> Des
   @bent(:spacing, below, high, reach)
 }
 
+// Bends both curves halfway to another projection's. That seldom leaves a map equal-area, even if
+// both were, so under the lock the spacings may have to follow the lengths instead.
+pub fn Design.blended(self, other: Projection) -> Design {
+  spec mean = projection.halfway(@map, other)
+  claim result.is_locked == @is_locked and result.map.lengths == mean.lengths
+  claim if not @is_locked or is_equal_area(mean) { result.map == mean }
+
+  // No parallel is pushed away from the other's length, or past it.
+  claim every parallel in 0..=90 {
+    (own, theirs) = (@map.lengths[parallel], other.lengths[parallel])
+    min(own, theirs) <= result.map.lengths[parallel] <= max(own, theirs)
+  }
+
+  map = projection.halfway(@map, other)
+  if @is_locked and not is_equal_area(map) { return @with_curve(:length, Curve.length.values(map)) }
+  Design { map, is_locked: @is_locked }
+}
+
 // Irons out small bumps in both curves.
 pub fn Design.smoothed(self) -> Design {
   claim result.is_locked == @is_locked

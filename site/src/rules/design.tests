@@ -115,6 +115,53 @@ test "smoothing lowers a bump in either curve, whether or not area is locked" {
   expect 1.1 < reading(bump.smoothed(), curve, 45) < 1.35
 }
 
+fn even_map(length: Int, spacing: Int) -> Projection {
+  Projection(List.filled(91, length), List.filled(90, spacing))
+}
+
+test "a blend takes the mean of each length and spacing, and rounds halves up" {
+  (a, b) = (even_map(800_000, 4), even_map(1_200_001, 1))
+  expect Design(a).blended(b) == Design(even_map(1_000_001, 3))
+  expect Design(b).blended(a) == Design(even_map(1_000_001, 3))
+  expect Design(a).blended(even_map(600_000, 3_000_000)) == Design(even_map(700_000, 1_500_002))
+}
+
+test "a locked blend keeps its areas: the lengths go halfway, and the spacings follow" {
+  // At 60°, the plain mean would have a length of 0.75 and a spacing of 0.75, which is 12% over.
+  lambert = start(:plate_carree, is_locked: true)
+  blend = lambert.blended(Standard.sinusoidal.projection())
+  expect blend.is_locked and blend.map.lengths[60] == 750_000
+  expect reading(blend, :spacing, 60).is_near(2.0 / 3.0, 0.001)
+
+  // With the same lengths, there's nothing to follow.
+  expect lambert.blended(Standard.mercator.projection()) == lambert
+}
+
+test "a locked blend is the plain mean for just as long as that passes the check" {
+  design = start(:sinusoidal, is_locked: true)
+  (more, spacing) = each((19_000, 1_009_500), (21_000, 1_000_000))
+  other = Projection(design.map.lengths, List.filled(90, one + more))
+  expect design.blended(other).is_locked
+  expect design.blended(other).map == Projection(design.map.lengths, List.filled(90, spacing))
+}
+
+test "any design can be blended with any map, and blending with its own changes nothing" (
+  lengths: List<u8>,
+  spacings: List<u8>,
+  is_locked: Bool,
+) {
+  (design, other) =
+    (Design(jagged(lengths, spacings)).with_lock(is_locked), jagged(spacings, lengths))
+  expect design.blended(design.map) == design
+  blend = design.blended(other)
+  expect blend.is_locked == is_locked
+  if is_locked {
+    expect is_equal_area(blend.map)
+  } else {
+    expect blend == Design(other).blended(design.map)
+  }
+}
+
 type Step = bend(Curve, Parallel, i8, Reach) | raise(Parallel, i8, Reach) | lock(Bool) | smooth
 
 test "no run of changes folds the map, or lets a locked one lose its areas" (

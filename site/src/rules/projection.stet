@@ -74,6 +74,23 @@ fn stacked(spacings: [Spacing]) -> List<Int> {
   heights
 }
 
+// The projection whose every length and spacing is the mean of these two's.
+pub fn halfway(a: Projection, b: Projection) -> Projection {
+  claim every parallel in 0..=90 {
+    is_mean(result.lengths[parallel], a.lengths[parallel], b.lengths[parallel])
+  }
+
+  claim every band in 0..90 { is_mean(result.spacings[band], a.spacings[band], b.spacings[band]) }
+
+  Projection(
+    List.filled_by(91, parallel => (a.lengths[parallel] + b.lengths[parallel] + 1) / 2),
+    List.filled_by(90, band => (a.spacings[band] + b.spacings[band] + 1) / 2),
+  )
+}
+
+// It's either exact, or half a millionth over.
+spec fn is_mean(middle: Int, a: Int, b: Int) -> Bool { 0 <= 2 * middle - (a + b) <= 1 }
+
 // The band that a latitude is in, and how far into it. The pole is at the top of the last one.
 fn band_of(latitude: Latitude) -> (Band, Int) {
   band = min(latitude.abs() / degree, 89)
