@@ -10,6 +10,7 @@ import ./rules/design_code
 import ./rules/handles { Handle }
 import ./rules/kept
 import ./rules/key_runs { KeyRun }
+import ./rules/projection { Projection }
 import ./rules/scores
 import ./rules/standards { Standard }
 
@@ -76,6 +77,14 @@ pub fn set_lock(is_locked: Bool) {
 }
 
 pub fn smooth() { change_to(@current.smoothed()) }
+
+pub fn blend_with(other: Projection) {
+  claim never uses library.store
+  claim never uses library.erase
+
+  change_to(@current.blended(other))
+  glide()
+}
 
 // While this runs, the styles ease the drawings into their new shapes. The design itself has
 // already changed, so nothing has to wait for it.

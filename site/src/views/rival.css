@@ -1,7 +1,9 @@
-.compare-with { display: flex; flex-wrap: wrap; align-items: center; gap: 0.2rem 1rem; }
-label { display: flex; align-items: center; gap: 0.5rem; min-width: 0; }
-.eyebrow { flex: none; }
+.compare-with { display: flex; flex-wrap: wrap; align-items: center; gap: 0.2rem 1rem; min-width: 0; }
+.choice, label { display: flex; align-items: center; gap: 0.5rem; min-width: 0; }
+.eyebrow, button { flex: none; }
+button { min-height: 1.9rem; }
 select { width: 11rem; min-width: 0; min-height: 1.9rem; padding-block: 0; text-overflow: ellipsis; }
+@media (width < 44rem) { button :global(svg) { display: none; } }
 
 .rival-key { display: flex; align-items: center; gap: 0.4rem; margin: 0; color: var(--muted-foreground); font-size: 0.78rem; overflow-wrap: anywhere; }
 .rival-key i { flex: none; width: 1.1rem; border-top: 2px solid var(--rival-tint); }
