@@ -4,6 +4,7 @@ import ./helpers {
   answer, chosen_start, drag_by, keep_as, kept_names, link_to, map_title, reading, square_grid_tab,
 }
 import ./rules/design { Curve }
+import ./rules/equal_area
 
 with test_tabs
 
@@ -18,6 +19,7 @@ type Step =
   | nudge(Curve, Bool)
   | flip_lock
   | smooth
+  | blend(Standard)
   | link(Standard)
   | undo
   | redo
@@ -26,7 +28,7 @@ type Step =
 // Undo comes up the most, so that sessions also reach Redo and the start of the history.
 fn random_step(edit dice: random.Rng) -> Step {
   choice = Standard.all[dice.below(Standard.all.size)]
-  match dice.below(12) {
+  match dice.below(14) {
     0 => :start(choice)
     1 | 2 => :nudge(Curve.all[dice.below(2)], dice.below(2) == 0)
     3 => :flip_lock
@@ -34,6 +36,7 @@ fn random_step(edit dice: random.Rng) -> Step {
     5 => :link(choice)
     6 => :reload
     7 | 8 => :redo
+    9 | 10 => :blend(choice)
     else => :undo
   }
 }
@@ -72,6 +75,19 @@ fn Model.travel(edit self, steps: Int, edit kept: Design) {
   if @own() != before { kept = @own() }
 }
 
+fn means(own: [Int], other: [Int]) -> List<Int> {
+  List.filled_by(own.size, at => (F64(own[at] + other[at]) / 2.0).ceil().to_int_clamped())
+}
+
+// Each number becomes the mean of the two, unless that would break the lock.
+fn plain_blend(now: Design, other: Projection) -> Design {
+  lengths = means(now.map.lengths, other.lengths)
+  mean = Projection(lengths, means(now.map.spacings, other.spacings))
+  if not now.is_locked { return Design(mean) }
+  if equal_area.is_equal_area(mean) { return Design(mean, wants_lock: true) }
+  Design(equal_area.with_lengths(now.map, lengths), wants_lock: true)
+}
+
 fn take_step(tab: BrowserTab, edit model: Model, edit kept: Design, step: Step) {
   now = model.now()
   match step {
@@ -93,6 +109,12 @@ fn take_step(tab: BrowserTab, edit model: Model, edit kept: Design, step: Step) 
     :smooth => {
       tab.click("Smooth")
       model.change(now.smoothed(), edit kept)
+    }
+    :blend(choice) => {
+      tab.type("Compare with", choice.title)
+      expect tab.is_disabled("Blend") == (now.map == choice.projection())
+      if now.map != choice.projection() { tab.click("Blend") }
+      model.change(plain_blend(now, choice.projection()), edit kept)
     }
     :link(choice) => {
       tab.visit(link_to(choice.projection()))
