@@ -1,10 +1,29 @@
 // Finds room for the kept designs' names on the trade-off chart, where a student's attempts tend to
 // pile up. Positions are percentages of the chart, from its top left corner.
+import unicode
 import ./paths { Pixel }
 
 pub const width = 30.0
 const height = 4.5
 const gap = 3.0
+
+// Any more, and a phone would have no room for the start of a name.
+const end_columns = 6
+
+// Divides a name into its start, which may be cut short, and its end, which always shows. The end
+// is whole words if the last one is short enough, and otherwise at least one whole character.
+pub fn start_and_end(name: Str) -> (Text, Text) {
+  var at: Int = name.size, word_start: Int? = none
+  while at > 0 {
+    earlier = unicode.grapheme_start(name, at - 1)
+    if at < name.size and unicode.display_width(name[earlier..]) > end_columns { break }
+    at = earlier
+    if at == 0 or name[at - 1] == ' ' { word_start = at }
+  }
+
+  cut = word_start else at
+  (name[..cut], name[cut..])
+}
 
 // A line of text or a dot. `start` is the middle of its left end.
 pub data Patch { start: Pixel, width: F64 }

@@ -21,3 +21,17 @@ test "twelve labels stay on the chart and apart, even if their dots are all in o
     expect not labels[..at].any(earlier => label.overlaps(earlier))
   }
 }
+
+test "a name's end is up to six columns, in whole words or else whole characters" {
+  expect start_and_end("Wider shoulders, take 1") == ("Wider shoulders, ", "take 1")
+  expect start_and_end("Mine") == ("", "Mine")
+  expect start_and_end("世界地図その二") == ("世界地図", "その二")
+  expect start_and_end("Fair try") == ("Fair ", "try")
+  expect start_and_end("Mone\u{301}cran-2") == ("Mone\u{301}", "cran-2")
+  expect start_and_end("Flags 🇫🇷🇩🇪🇮🇹🇯🇵") == ("Flags 🇫🇷", "🇩🇪🇮🇹🇯🇵")
+}
+
+test "dividing a name loses nothing, and leaves it an end" (name: Text) {
+  (start, end) = start_and_end(name)
+  expect start + end == name and end.is_empty() == name.is_empty()
+}

@@ -113,6 +113,7 @@ view KeptDots() {
   </svg>
   for index, rival in rivals.kept_rivals {
     <Dot name="" score={rival.score} class="dot kept" data-tip={rival.name}/>
+    (start, end) = labels.start_and_end(rival.name)
     <span
       class="kept-name"
       style.left="{@starts[index].x}%"
@@ -120,7 +121,9 @@ view KeptDots() {
       style.max-width="{labels.width}%"
       data-tip={rival.name}
     >
-      {rival.name}
+      <span dir="auto">
+        <span class="name-start">{start}</span><span class="name-end">{end}</span>
+      </span>
     </span>
   }
 }

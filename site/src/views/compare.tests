@@ -98,3 +98,21 @@ test "the chart's key is outside the chart" {
   expect tab.count(css(".mine")) == 2 and tab.count(css(".chart .mine")) == 1
   expect not tab.bounding_box(css(".chart-key")).overlaps(tab.bounding_box(css(".chart")))
 }
+
+test "a name that's too long for the chart keeps its end, on a phone too" {
+  tab = open_tab("/")
+  tab.resize(each(1280, 360), 800)
+  keep_as(tab, "Wider shoulders, take 1")
+  start_from(tab, "Mollweide")
+  keep_as(tab, "Wider shoulders, take 2")
+  expect tab.texts(css(".name-end")) == ["take 1", "take 2"]
+
+  ends = tab.bounding_boxes(css(".name-end"))
+  starts = tab.bounding_boxes(css(".name-start"))
+  for at, label in tab.bounding_boxes(css(".kept-name")) {
+    expect label.width <= 0.3 * tab.bounding_box(css(".chart")).width
+    expect label.x <= starts[at].x and starts[at].width > 25.0
+    expect ends[at].x.is_near(starts[at].x + starts[at].width, 0.1) and ends[at].width > 25.0
+    expect ends[at].x + ends[at].width <= label.x + label.width
+  }
+}
