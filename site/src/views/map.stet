@@ -68,13 +68,15 @@ pub view WorldMap() {
         <path class="equator" d={viewer.paper.parallel(0)}/>
         if viewer.shows_ellipses { <Ellipses/> }
         <ProbeEllipse/>
+      </g>
+      <path class="outline" d={@outline}/>
+      if viewer.rival_paper is some(paper) { <RivalMap paper={paper}/> }
+      <g clip-path="url(#map-edge)">
         for land in world.lands.filter(it => not it.name.is_empty()) key land.name {
           at = viewer.paper.pixel_of(land.middle)
           <text class="land-name" transform="translate({at.text()})">{land.name}</text>
         }
       </g>
-      <path class="outline" d={@outline}/>
-      if viewer.rival_paper is some(paper) { <RivalMap paper={paper}/> }
       <Longitudes/>
       if viewer.shows_routes { <RouteLines/> }
       <Ruler/>

@@ -12,11 +12,15 @@ select { width: 11rem; min-width: 0; min-height: 1.9rem; padding-block: 0; text-
 path { fill: none; stroke: var(--rival-tint); stroke-linecap: round; stroke-linejoin: round; }
 .rival-grid { stroke-width: 0.8; opacity: 0.7; }
 .casing { stroke: var(--panel); stroke-width: 4.5; opacity: 0.75; }
+.grid-casing { stroke-width: 3; }
+.on-shading { stroke-width: 1; opacity: 1; }
 .rival-outline { stroke-width: 2; }
 .rival-route { stroke-width: 2.6; }
 
 /* The drawing shrinks with the screen. */
 @media (width < 44rem) {
   .rival-grid { stroke-width: 1.3; }
+  .grid-casing { stroke-width: 5.5; }
+  .on-shading { stroke-width: 2; }
   .rival-outline, .rival-route { stroke-width: 4; }
 }

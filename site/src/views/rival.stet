@@ -27,16 +27,19 @@ pub view CompareWith() {
     </div>
     <RivalKey
       parts={
-      if viewer.shows_routes { "outline, 30° grid and route" } else { "outline and 30° grid" }
-    }
-      />
+        if viewer.shows_routes { "outline, 30° grid and route" } else { "outline and 30° grid" }
+      }
+    />
   </div>
 }
 
 // Its tip goes above it, so as not to hide the scores.
 view BlendButton() {
-  live lock_note =
-    if editor.current.is_locked { ". Area is locked, so the spacing follows if it must" } else { "" }
+  live lock_note = if editor.current.is_locked {
+    ". Area is locked, so the spacing follows if it must"
+  } else {
+    ""
+  }
 
   <button
     class="small"
@@ -44,7 +47,7 @@ view BlendButton() {
     data-tip-side="top"
     disabled={rivals.chosen is none or rivals.chosen?.map == editor.current.map}
     on.click={if rivals.chosen is some(rival) { editor.blend_with(rival.map) }}
-    >
+  >
     <Icon name={icons.blend}/>"Blend"
   </button>
 }
@@ -58,9 +61,11 @@ pub view RivalKey(parts: Str) {
 
 // This goes in the map's drawing. A pale line under each of its own keeps it clear on any shading.
 pub view RivalMap(paper: Sheet) {
+  live grid = paper.grid(step: 30)
   live outline = paper.outline()
 
-  <path class="rival-grid" d={paper.grid(step: 30)}/>
+  if viewer.shading != :plain { <path class="casing grid-casing" d={@grid}/> }
+  <path class="rival-grid" class.on-shading={viewer.shading != :plain} d={@grid}/>
   <path class="casing" d={@outline}/>
   <path class="rival-outline" d={@outline}/>
   if viewer.shows_routes { <RivalRoute paper={paper}/> }

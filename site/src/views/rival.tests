@@ -100,6 +100,16 @@ test "the other grid has a line every 30°, and follows Center" {
     == List.filled_by(12, at => (94.7 + 76.0 * F64(at)).round_to(1))
 }
 
+test "on shading, the other grid has a pale line under it, which doesn't cover the lands' names" {
+  tab = open_tab("/")
+  start_from(tab, "Sinusoidal")
+  tab.type("Compare with", "Mollweide")
+  expect tab.count(css(".grid-casing")) == 0
+  tab.click(css(".options button", text: each("Angle", "Area")))
+  expect drawn_lines(tab, ".grid-casing") == drawn_lines(tab, ".grid-casing + .rival-grid")
+  expect tab.count(css(".grid-casing ~ g .land-name")) == 7
+}
+
 test "handles, pins and pointing work on the student's map, at the scale that it's shrunk to" {
   tab = square_grid_tab()
   tab.type("Compare with", "Mercator")
