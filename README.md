@@ -47,15 +47,22 @@ true area is taken from a table of the cosines at its two sides, which is only t
 the verdict and the shading, on maps that pass or fail by a millionth. A kept design's label isn't
 stored: the same check is run on its own projection, and showing that is only tested too.
 
-**The lock holds.** It's proved that a locked design always passes that check, that bending and
-smoothing never turn the lock off, and that locking keeps the lengths. Without the lock, it's proved
-that moving any handle leaves the other curve alone. That a curve goes where it's pulled is only
-tested, and so is passing the page's drags and keys on to those rules.
+**The lock holds.** It's proved that a locked design always passes that check, that bending,
+blending and smoothing never turn the lock off, and that locking keeps the lengths. Without the
+lock, it's proved that moving any handle leaves the other curve alone. That a curve goes where it's
+pulled is only tested, and so is passing the page's drags and keys on to those rules.
 
 **A pull stays within its reach.** It's proved that moving a handle changes no length and no spacing
 that's further off than the reach, whether or not area is locked. A height handle pulls the spacing
 8° below it, so its reach is counted from there. Heights add up the spacings, so the parallels
 beyond a pull still move up or down together. What happens inside the reach is only tested.
+
+**A blend goes halfway, and can be taken back.** It's proved that every length becomes the mean of
+the two, with halves rounded up, and so never passes the other's. It's proved that every spacing
+does too, unless area is locked and that mean would fail the check. The compiler checks that
+blending stores and erases no kept design. That one Undo brings back exactly the design before it is
+only tested. So are saving it, when the button is disabled, and that it blends with the projection
+that's chosen and leaves that one as it was.
 
 **A route is split at the edge.** It's proved that a route's strokes start at one pin, reach each of
 its points in turn, and end at the other pin, and that none spans more than half the world's
@@ -80,9 +87,9 @@ same, asking first, reading the list back oldest first, noticing damage, and hea
 The rest is only tested: the standards, against their published coordinates; the ellipses, scores,
 challenges and shortest distances, against worked answers; a straight line's length, against the
 rhumb line and a slow sum, to 1 km on the standards and 0.5% on the most jagged maps; Undo, Redo and
-what's saved, against a plain list of designs, in one tab and in two, and with kept designs too; a
-run of arrow keys, against one drag; and comparing, the other handlers and the export, by page
-tests.
+what's saved, against a plain list of designs, in one tab and in two, and with blends and kept
+designs too; a run of arrow keys, against one drag; and comparing, the other handlers and the
+export, by page tests.
 
 The proofs are about calls that return. It's proved that finding a place's point can't panic.
 Elsewhere, any sum or index that the compiler couldn't prove safe is checked as the page runs, and
