@@ -80,7 +80,9 @@ pub fn halfway(a: Projection, b: Projection) -> Projection {
     is_mean(result.lengths[parallel], a.lengths[parallel], b.lengths[parallel])
   }
 
-  claim every band in 0..90 { is_mean(result.spacings[band], a.spacings[band], b.spacings[band]) }
+  claim every band in 0..90 {
+    is_mean(result.spacings[band], a.spacings[band], b.spacings[band])
+  }
 
   Projection(
     List.filled_by(91, parallel => (a.lengths[parallel] + b.lengths[parallel] + 1) / 2),
