@@ -32,68 +32,77 @@ The arrow keys move handles, pins and the globe. Ctrl+Z undoes a change to the p
 A projection is a table with a row for each degree of latitude. It's kept in whole numbers, so the
 rules below are exact.
 
+The proofs cover the calculations, and not the page around them. For every rule, it's only tested
+that a drag, a key or a button acts on the right handle, pin or design, and that the page then
+draws, shows and saves the answer.
+
 **The map never folds.** It's proved that on every projection the page can hold, whatever is further
 north is higher up, and whatever is further east of the map's middle is further right along its
 parallel. Two places share a point only if they're the same pole. It's also proved that parallels
-are level and evenly divided, and that the south mirrors the north. Turning those points into pixels
-is only tested, and two parallels can be closer together than a pixel.
+are level and evenly divided, and that the south mirrors the north. On the screen, two parallels can
+still be closer together than a pixel.
 
-**The equal-area label has to be earned.** The page checks the middle of each of the 90 bands
-between whole degrees, which stands for all its longitudes and both hemispheres. It's proved that
-the verdict is "equal area" exactly when every band is within 1% of its true area, and that the
-count of failures is right. It's proved too that the map's points then enclose that area between any
-two meridians, and that a band is classed as "true" for the shading just when it passes. A band's
-true area is taken from a table of the cosines at its two sides, which is only tested. So is showing
-the verdict and the shading, on maps that pass or fail by a millionth. A kept design's label isn't
-stored: the same check is run on its own projection, and showing that is only tested too.
+**The equal-area label has to be earned.** The page checks each of the 90 bands between one degree
+of latitude and the next. It's proved that a map passes just when every band is within 1% of its
+true area, that the count of failures is right, and that the shading calls a band "true" just when
+it passes. On a map that passes, it's proved that the part of a band between any two meridians is
+within 1% too, in either hemisphere. The true areas come from a table of cosines, which is only
+tested.
 
 **The lock holds.** It's proved that a locked design always passes that check, that bending,
 blending and smoothing never turn the lock off, and that locking keeps the lengths. Without the
-lock, it's proved that moving any handle leaves the other curve alone. That a curve goes where it's
-pulled is only tested, and so is passing the page's drags and keys on to those rules.
+lock, it's proved that moving any handle leaves the other curve alone.
 
 **A pull stays within its reach.** It's proved that moving a handle changes no length and no spacing
 that's further off than the reach, whether or not area is locked. A height handle pulls the spacing
 8° below it, so its reach is counted from there. Heights add up the spacings, so the parallels
-beyond a pull still move up or down together. What happens inside the reach is only tested.
+beyond a pull still move up or down together. That a curve goes where it's pulled is only tested.
 
 **A blend goes halfway, and can be taken back.** It's proved that every length becomes the mean of
-the two, with halves rounded up, and so never passes the other's. It's proved that every spacing
-does too, unless area is locked and that mean would fail the check. The compiler checks that
-blending stores and erases no kept design. That one Undo brings back exactly the design before it is
-only tested. So are saving it, when the button is disabled, and that it blends with the projection
-that's chosen and leaves that one as it was.
+the two, with halves rounded up. So does every spacing, unless area is locked and that mean would
+fail the check. Then all that's proved of the spacings is that they pass it. It's only tested that
+one Undo brings back exactly the design that you had, and that pressing Blend leaves the other
+projection and your kept designs alone.
 
-**A route is split at the edge.** It's proved that a route's strokes start at one pin, reach each of
-its points in turn, and end at the other pin, and that none spans more than half the world's
-longitudes. They only break from one edge to the same latitude on the other, where the step between
-two points meets it, and a route counts as split just when they do. That those points follow the
-great circle is only tested. So is drawing the strokes, on your map and on one that you compare it
-with, and so are the pins and what the card says.
+**A route is split at the edge.** A route is drawn as short strokes through a row of points. It's
+proved that the strokes run from one pin to the other through all those points, and that none goes
+the long way across the map. It's proved that the line breaks only where it meets the edge, that it
+goes on from the same latitude on the other edge, and that a route counts as split just when it
+breaks. That the points follow the great circle is only tested.
 
-**A link or a saved design opens exactly as it was.** It's proved that every design's code reads
-back as that design, lock included. A code that's been made up can't get round the rules above.
-Putting the code in the address or the browser's storage, and fetching it again, is only tested.
+**A link or a saved design opens exactly as it was.** Both hold the design as a code. It's proved
+that every design's code reads back as that design, lock included, and that a made-up code can't get
+round the rules above. But damage isn't always noticed: a link with one wrong character may open as
+a different map.
 
 **A kept design stays as it was kept,** until that very entry is replaced or deleted. Nothing else,
-in any tab, changes or loses it. It's proved that an entry's text reads back with the same name,
-place, projection and lock. It's proved that a name is refused just when the rules below say so,
-that a new name comes last and overwrites nothing, that a name in use replaces that entry in its
-place, and that renaming changes only the name. It's proved too that storing or erasing an entry
-writes only that entry's key, and fails unless the browser took it, and the compiler checks that
-only keeping, renaming and deleting call for that. The rest is only tested: which names count as the
-same, asking first, reading the list back oldest first, noticing damage, and hearing other tabs.
+in any tab, changes or loses it. Only these parts of that are proved:
 
-The rest is only tested: the standards, against their published coordinates; the ellipses, scores,
-challenges and shortest distances, against worked answers; a straight line's length, against the
-rhumb line and a slow sum, to 1 km on the standards and 0.5% on the most jagged maps; Undo, Redo and
-what's saved, against a plain list of designs, in one tab and in two, and with blends and kept
-designs too; a run of arrow keys, against one drag; and comparing, the other handlers and the
-export, by page tests.
+- An entry reads back with the same name, place in the list, projection and lock.
+- A name is refused just when the rules under "Kept designs" say so.
+- The entry that's made for a new name comes last and overwrites no other. One for a name in use
+  takes that entry's place. One that's renamed differs only in its name.
+- Storing or erasing an entry touches no other, and fails if the browser refuses it. Only the code
+  for keeping, renaming and deleting does either.
 
-The proofs are about calls that return. It's proved that finding a place's point can't panic.
-Elsewhere, any sum or index that the compiler couldn't prove safe is checked as the page runs, and
-that the loops come to an end, such as the one that traces a route, is only tested.
+It's only tested that Keep, Rename and Delete then store or erase the right entry. So are which
+names count as the same, asking first, listing the oldest first, noticing damage, and hearing other
+tabs.
+
+**The rest is only tested:**
+
+- The standards, against their published coordinates.
+- The ellipses, scores, challenges and shortest distances, against worked answers.
+- A straight line's length, against the rhumb line and a slow sum, to 1 km on the standards and 0.5%
+  on the most jagged maps.
+- Undo, Redo and what's saved, against a plain list of designs, in one tab and in two, and with
+  blends and kept designs too.
+- A run of arrow keys, against one drag.
+- Comparing, the other controls and the export, by page tests.
+
+The proofs say that an answer is right if the page gives one. They don't rule out an error or an
+endless loop on the way, as in tracing a route, so that's only tested. The exception is finding a
+place's point on the map, which is proved never to stop with an error.
 
 ## What was decided
 
