@@ -1,5 +1,5 @@
 // Steps and readings that the page tests share.
-import test_tabs { BrowserTab, css, open_tab, wait }
+import test_tabs { BrowserTab, css, open_blank_tab, open_tab, wait }
 import ./drawing/paths { Pixel }
 import ./rules/design { Design }
 import ./rules/design_code
@@ -10,6 +10,14 @@ pub fn square_grid_tab() -> BrowserTab {
   tab = open_tab("/")
   tab.click("Plate carrée")
   wait(1s)  // The handles glide to their new places.
+  tab
+}
+
+pub fn touch_tab(width: Int) -> BrowserTab {
+  tab = open_blank_tab()
+  tab.add_touch_screen()
+  tab.resize(width, 900)
+  tab.visit("/")
   tab
 }
 
