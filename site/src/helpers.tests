@@ -16,7 +16,7 @@ pub fn square_grid_tab() -> BrowserTab {
 pub fn touch_tab(width: Int) -> BrowserTab {
   tab = open_blank_tab()
   tab.add_touch_screen()
-  tab.resize(width, 900)
+  tab.resize(width, 1500)
   tab.visit("/")
   tab
 }

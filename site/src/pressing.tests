@@ -1,7 +1,11 @@
 // Which handle or pin a press takes, where they crowd together.
-import test_tabs { BrowserTab, css, wait }
+import random
+import test_tabs { BrowserTab, css, open_tab, wait }
 import ./drawing/paths { Pixel }
-import ./helpers { reading, start_from, touch_tab }
+import ./helpers { link_to, reading, start_from, touch_tab }
+import ./rules/samples { jagged }
+import ./rules/standards { Standard }
+import ./travel { Pin }
 
 with test_tabs
 
@@ -43,4 +47,93 @@ test "on a phone, a touch on the middle of the 60° diamond takes that one" {
   at = middles(tab, "Height of 60°, on the map")[0]
   tab.finger_down(bench, at.x, at.y)
   expect tab.name_of(css(".held")) == "Height of 60°, on the map"
+}
+
+// Every handle and pin, in the page's order.
+const marks = css(".grip, .pin")
+
+const mark_names: List<Text> = [0, 30, 60, 90]
+    .flat_map(parallel => [
+      "Length at {parallel}°, on the map",
+      "Height of {parallel}°, on the map",
+    ])
+    .filter(name => not name.starts_with("Height of 0°"))
+  + Pin.all.map(pin => "Pin {pin.letter()}")
+  + List.filled_by(14, at => "{if at < 7 { "Length" } else { "Spacing" }} at {at % 7 * 15}°")
+
+fn distance(a: Pixel, b: Pixel) -> F64 { (a.x - b.x).hypot(a.y - b.y) }
+
+fn pin_places(tab: BrowserTab) -> List<Text> {
+  tab.texts(css(".ends")).flat_map(ends => ends.split_text(" → ").list().map(end => Text(end)))
+}
+
+fn drag(tab: BrowserTab, from: Pixel, to: Pixel, is_finger: Bool) {
+  if is_finger {
+    tab.finger_down(bench, from.x, from.y)
+    tab.finger_move(bench, to.x, to.y)
+  } else {
+    tab.point_at(bench, from.x, from.y)
+    tab.pointer_down()
+    tab.point_at(bench, to.x, to.y)
+  }
+}
+
+// The names of all that a drag from this point takes hold of. The drag is then taken back.
+fn taken_from(tab: BrowserTab, from: Pixel, equator: F64, is_finger: Bool) -> List<Text> {
+  before = pin_places(tab)
+  drag(
+    tab,
+    from,
+    Pixel { ..from, y: from.y + if from.y < equator { 20.0 } else { -20.0 } },
+    is_finger,
+  )
+  after = pin_places(tab)
+  var taken =
+    Pin.all.filter(pin => before[Int(pin)] != after[Int(pin)]).map(pin => "Pin {pin.letter()}")
+  if tab.count(css(".held")) > 0 { taken.push(tab.name_of(css(".held"))) }
+  tab.press("escape")
+  if is_finger { tab.finger_up() } else { tab.pointer_up() }
+  taken
+}
+
+fn near(at: Pixel, most: F64, edit dice: random.Rng) -> Pixel {
+  Pixel { x: at.x + most * (2.0 * dice.float() - 1.0), y: at.y + most * (2.0 * dice.float() - 1.0) }
+}
+
+// A map that may be tall, flat or shrunk by another, with pins beside its handles and each other.
+fn crowd(tab: BrowserTab, is_finger: Bool, edit dice: random.Rng) {
+  noise = List.filled_by(8, _ => u8([0, 10, 60, 255][dice.below(4)]))
+  tab.visit(link_to(jagged(noise[..4], noise[4..])))
+  if dice.below(2) == 0 { start_from(tab, Standard.all[dice.below(7)].title) }
+  if dice.below(2) == 0 { tab.type("Compare with", "Mercator") }
+  wait(6s)
+  for pin in 7..11 {
+    places = middles(tab, marks)
+    drag(tab, places[pin], near(places[dice.below(13)], 8.0, edit dice), is_finger)
+    if is_finger { tab.finger_up() } else { tab.pointer_up() }
+  }
+}
+
+test "on any map, a press on or beside a handle or a pin takes the one whose middle is nearest" {
+  set_time_limit(120s)
+  (width, is_finger) =
+    each([320, 390, 760, 1400].flat_map(width => [(width, true), (width, false)]))
+  var dice = random.new(u64(width + if is_finger { 1 } else { 0 }))
+  tab = if is_finger { touch_tab(width) } else { open_tab("/") }
+  tab.resize(width, 1500)
+  crowd(tab, is_finger, edit dice)
+
+  places = middles(tab, marks)
+  expect places.size == mark_names.size
+  for middle in places {
+    // What's alone has been tried by other tests.
+    if places.count(other => distance(other, middle) < 30.0) == 1 { continue }
+    for from in [middle, near(middle, 7.0, edit dice)] {
+      taken = taken_from(tab, from, places[0].y, is_finger)
+      least = places.map(place => distance(place, from)).min() else 0.0
+      expect taken.size == 1
+      at = mark_names.find(taken[0]) else panic("that has no name")
+      expect distance(places[at], from).is_near(least, 0.001)
+    }
+  }
 }
