@@ -98,6 +98,7 @@ tabs.
 - Undo, Redo and what's saved, against a plain list of designs, in one tab and in two, and with
   blends and kept designs too.
 - A run of arrow keys, against one drag.
+- Which handle or pin a press takes, against their measured middles, on crowded maps at four widths.
 - Comparing, the other controls and the export, by page tests.
 
 The proofs say that an answer is right if the page gives one. They don't rule out an error or an
@@ -111,6 +112,8 @@ place's point on the map, which is proved never to stop with an error.
   an area error, and doesn't get the label.
 - A length runs from a third of the parallel's true length up to 1.5, and a spacing up to 3. So
   Mercator is only Mercator up to 70°, and its scores are those of the capped map.
+- Where handles or pins crowd together, a press takes the one whose middle is nearest, and that's the
+  one that lights up under the mouse. If two have the very same middle, it takes the one on top.
 - Within one drag, or one run of arrow keys on a handle, going back brings the map back exactly.
   A second drag isn't an Undo, though. A handle's neighbors slow down as they near a limit, so they
   don't retrace their steps. That shows most near a pole with the lock on, where a little of one

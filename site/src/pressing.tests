@@ -79,8 +79,11 @@ fn drag(tab: BrowserTab, from: Pixel, to: Pixel, is_finger: Bool) {
 }
 
 // The names of all that a drag from this point takes hold of. The drag is then taken back.
-fn taken_from(tab: BrowserTab, from: Pixel, equator: F64, is_finger: Bool) -> List<Text> {
+fn taken_from(tab: BrowserTab, from: Pixel, is_finger: Bool) -> List<Text> {
   before = pin_places(tab)
+  (corner, map) = (tab.bounding_box(bench), tab.bounding_box(css(".map-panel")))
+  is_on_map = from.x + corner.x < map.x + map.width and from.y + corner.y < map.y + map.height
+  equator = middles(tab, css(".map"))[0].y
   drag(
     tab,
     from,
@@ -90,7 +93,10 @@ fn taken_from(tab: BrowserTab, from: Pixel, equator: F64, is_finger: Bool) -> Li
   after = pin_places(tab)
   var taken =
     Pin.all.filter(pin => before[Int(pin)] != after[Int(pin)]).map(pin => "Pin {pin.letter()}")
-  if tab.count(css(".held")) > 0 { taken.push(tab.name_of(css(".held"))) }
+
+  // A length shows as held both on the map and on its plot.
+  held = css(if is_on_map { ".map .held" } else { ".plot .held" })
+  if tab.count(held) > 0 { taken.push(tab.name_of(held)) }
   tab.press("escape")
   if is_finger { tab.finger_up() } else { tab.pointer_up() }
   taken
@@ -129,11 +135,62 @@ test "on any map, a press on or beside a handle or a pin takes the one whose mid
     // What's alone has been tried by other tests.
     if places.count(other => distance(other, middle) < 30.0) == 1 { continue }
     for from in [middle, near(middle, 7.0, edit dice)] {
-      taken = taken_from(tab, from, places[0].y, is_finger)
+      taken = taken_from(tab, from, is_finger)
       least = places.map(place => distance(place, from)).min() else 0.0
       expect taken.size == 1
       at = mark_names.find(taken[0]) else panic("that has no name")
       expect distance(places[at], from).is_near(least, 0.001)
     }
   }
+}
+
+test "the handle that lights up under the mouse is the one that gets the press, and then the keys" {
+  tab = open_tab("/")
+  tab.resize(320, 1500)
+  for control in ["Plate carrée", "Lock equal area"] { tab.click(control) }
+  wait(1s)
+  for handle in ["Height of 90°, on the map", "Height of 60°, on the map"] {
+    at = middles(tab, handle)[0]
+    tab.point_at(bench, at.x, at.y)
+    expect tab.name_of(css(".aimed")) == handle
+    tab.pointer_down()
+    expect tab.name_of(css(".held")) == handle
+    tab.pointer_up()
+    expect tab.is_focused(handle) and tab.count(css(".held")) == 0
+  }
+
+  tab.hover(css("h1"))
+  expect tab.count(css(".aimed")) == 0
+}
+
+test "a tap on a pin that's under another chooses its own route, and a hidden pin takes nothing" {
+  tab = touch_tab(375)
+  handle = middles(tab, "Length at 0°, on the map")[0]
+  for (pin, left) in [(".pin-d", 12.0), (".pin-e", 18.0)] {
+    drag(tab, middles(tab, css(pin))[0], Pixel { ..handle, x: handle.x - left }, true)
+    tab.finger_up()
+  }
+
+  at = middles(tab, css(".pin-d"))[0]
+  tab.finger_down(bench, at.x, at.y)
+  tab.finger_up()
+  expect tab.texts(css(".pin.chosen")) == ["C", "D"] and tab.is_focused(css(".pin-d"))
+
+  tab.click(css("label", text: "Routes"))
+  expect taken_from(tab, Pixel { ..handle, x: handle.x - 9.0 }, true)
+    == ["Length at 0°, on the map"]
+  tab.click(css("label", text: "Routes"))
+  expect taken_from(tab, at, true) == ["Pin D"]
+}
+
+test "between the two plots, the nearer handle is taken, and moves at its own plot's scale" {
+  tab = open_tab(link_to(jagged([255], [0])))
+  (length, spacing) = (middles(tab, "Length at 45°")[0], middles(tab, "Spacing at 45°")[0])
+  expect spacing.x - length.x < 22.0
+
+  // The length's plot runs from 0 to 1.5.
+  from = Pixel { ..length, x: length.x + 9.0 }
+  third = tab.bounding_box(css(".plot.length")).width / 3.0
+  drag(tab, from, Pixel { ..from, x: from.x - third }, each(true, false))
+  expect reading(tab, "Length at 45°") == "1.00" and reading(tab, "Spacing at 45°") == "0.00"
 }

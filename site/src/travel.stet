@@ -35,9 +35,8 @@ pub fn put(pin: Pin, latitude: Int, longitude: Int) {
   @places[Int(pin)] = Place.snapped(latitude, longitude)
 }
 
-pub fn pick_up(pin: Pin, event: PointerEvent) {
+pub fn pick_up(pin: Pin, event: PointerEvent, offset: Pixel) {
   if event.button != 0 or (@carry is some(held) and held.pointer != event.id) { return }
-  offset = Pixel { x: event.x - event.width / 2.0, y: event.y - event.height / 2.0 }
   @carry = Carry { pin, pointer: event.id, offset, before: place_of(pin) }
 }
 

@@ -25,8 +25,8 @@
   transition: scale 120ms;
 }
 .grip.upright::before { border-radius: 2px; rotate: 45deg; }
-.grip:is(:hover, :focus-visible, .held) { z-index: 1; --amount-opacity: 1; }
-.grip:is(:hover, :focus-visible, .held)::before { background: var(--tint); scale: 1.2; }
+.grip:is(.aimed, :focus-visible, .held) { z-index: 1; --amount-opacity: 1; }
+.grip:is(.aimed, :focus-visible, .held)::before { background: var(--tint); scale: 1.2; }
 
 .amount {
   position: absolute;

@@ -23,6 +23,7 @@
   user-select: none;
 }
 .pin.chosen { background: var(--ink); color: var(--panel); }
+.pin.aimed { z-index: 1; }
 .pin::after { content: ""; position: absolute; inset: -0.4rem; }
 
 .panel { display: grid; grid-template-columns: repeat(auto-fit, minmax(min(12rem, 100%), 1fr)); align-items: center; gap: 0.15rem 0.5rem; padding-block: 0.6rem; text-align: start; font-size: 0.85rem; }

@@ -1,4 +1,5 @@
 // The routes: their lines and pins on the map, and a card of figures for each.
+import browser
 import ../drawing/paths
 import ../drawing/sheet
 import ../editor
@@ -7,6 +8,7 @@ import ../rules/routes { Route }
 import ../travel { Pin, Trip }
 import ../viewer
 import ./arrows
+import ./presses { Mark }
 
 pub view RouteLines() {
   live chosen = travel.route_of(travel.chosen)
@@ -36,19 +38,21 @@ pub view Pins() {
 
 view PinButton(trip: Trip, pin: Pin) {
   live at = viewer.paper.pixel_of(travel.place_of(pin))
+  live mark = Mark.pin(trip, pin)
 
   <button
     class="plain pin pin-{pin.name}"
     class.chosen={travel.chosen == trip}
+    class.aimed={presses.aimed == @mark}
     style.left="{100.0 * @at.x / sheet.width}%"
     style.top="{100.0 * @at.y / sheet.height}%"
     aria-label="Pin {pin.letter()}, at {travel.place_of(pin).text()}"
     on.focus={travel.choose(trip)}
-    on.pointerdown={
-      travel.choose(trip)
-      travel.pick_up(pin, event)
-    }
-    on.pointermove={}
+    on.mount={presses.enlist(@mark, element)}
+    on.pointerenter={presses.aim(@mark, event)}
+    on.pointermove={presses.aim(@mark, event)}
+    on.pointerleave={presses.look_away()}
+    on.pointerdown={presses.press(@mark, event)}
     on.pointerup={if travel.carried_by(event) is not none { travel.drop_pin() }}
     on.pointercancel={if travel.carried_by(event) is not none { travel.put_back() }}
     on.keydown={press(pin, event)}
