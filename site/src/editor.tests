@@ -357,3 +357,34 @@ test "a browser that can't save still lets the map be bent" {
   tab.click("Undo")
   expect chosen_start(tab) == ["Plate carrée"]
 }
+
+test "a held arrow key doesn't put an earlier design beyond Undo" {
+  set_time_limit(120s)
+  tab = open_tab("/")
+  tab.press_in("Length at 45°", "shift+right")
+  bent = shown(tab)
+  tab.click("Plate carrée")
+  tab.focus("Spacing at 45°")
+  for (key, end) in [("right", "2.00"), ("left", "1.00")] {
+    tab.key_down(key)
+    for _ in 1..100 { tab.key_repeat(key) }
+    tab.key_up(key)
+    expect reading(tab, "Spacing at 45°") == end
+  }
+
+  tab.click("Undo")
+  expect reading(tab, "Length at 45°") == "0.86" and shown(tab) == bent
+}
+
+test "a run of arrow keys on one handle is one step" {
+  tab = square_grid_tab()
+  for key in ["shift+right", "right"] { tab.press_in("Length at 45°", key) }
+  tab.press_in("Spacing at 30°", "right")
+  expect reading(tab, "Length at 45°") == "1.11" and reading(tab, "Spacing at 30°") == "1.01"
+  tab.click("Undo")
+  expect reading(tab, "Length at 45°") == "1.11" and reading(tab, "Spacing at 30°") == "1.00"
+  tab.click("Undo")
+  expect chosen_start(tab) == ["Plate carrée"]
+  tab.click("Redo")
+  expect reading(tab, "Length at 45°") == "1.11"
+}
