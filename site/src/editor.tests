@@ -17,6 +17,7 @@ fn shown(tab: BrowserTab) -> Design? {
 type Step =
   | start(Standard)
   | nudge(Curve, Bool)
+  | set_reach(Reach)
   | flip_lock
   | smooth
   | blend(Standard)
@@ -41,10 +42,22 @@ fn random_step(edit dice: random.Rng) -> Step {
   }
 }
 
+// Mostly keys on one handle, so that runs get long and come back to where they began.
+fn random_key_step(edit dice: random.Rng) -> Step {
+  match dice.below(10) {
+    0 => :set_reach(Reach.all[dice.below(2)])
+    1 | 2 | 3 => random_step(edit dice)
+    else => :nudge(:length, dice.below(2) == 0)
+  }
+}
+
 data Entry { design: Design, is_from_link: Bool = false }
 
+// A run of arrow keys, and the list as it was before the first of them.
+data Run { curve: Curve, keys: KeyRun, entries: List<Entry>, at: Int }
+
 // The designs that a tab's Undo and Redo go through, and which of them is showing.
-data Model { entries: List<Entry>, at: Int = 0, last_run: KeyRun? = none }
+data Model { entries: List<Entry>, at: Int = 0, reach: Reach = :medium, run: Run? = none }
 
 fn Model.new(design: Design) -> Model { Model { entries: [Entry { design }] } }
 fn Model.now(self) -> Design { @entries[@at].design }
@@ -57,6 +70,7 @@ fn Model.own(self) -> Design {
 
 fn Model.show(edit self, next: Entry) {
   if next.design == @now() { return }
+  @run = none
   @entries.truncate(@at + 1)
   @entries.push(next)
   @at += 1
@@ -68,7 +82,21 @@ fn Model.change(edit self, next: Design, edit kept: Design) {
   @show(Entry { design: next })
 }
 
+// The list becomes what it would be if the whole run so far had been one change.
+fn Model.press(edit self, curve: Curve, steps: Int, edit kept: Design) {
+  before = @now()
+  keys = key_runs.resumed(none, before, :on_curve(curve, 45), @reach)
+  var run = Run { curve, keys, entries: @entries, at: @at }
+  if @run is some(last) and last.curve == curve { run = last }
+  run.keys.press(steps)
+  (@entries, @at) = (run.entries, run.at)
+  @show(Entry { design: run.keys.design() })
+  if @now() != before { kept = @own() }
+  @run = run
+}
+
 fn Model.travel(edit self, steps: Int, edit kept: Design) {
+  @run = none
   if not 0 <= @at + steps < @entries.size { return }
   before = @own()
   @at += steps
@@ -97,10 +125,12 @@ fn take_step(tab: BrowserTab, edit model: Model, edit kept: Design, step: Step) 
     }
     :nudge(curve, is_up) => {
       tab.press_in("{curve.title} at 45°", if is_up { "shift+right" } else { "shift+left" })
-      var run = key_runs.resumed(model.last_run, now, :on_curve(curve, 45), :medium)
-      run.press(if is_up { 10 } else { -10 })
-      model.change(run.design(), edit kept)
-      model.last_run = run
+      model.press(curve, if is_up { 10 } else { -10 }, edit kept)
+    }
+    :set_reach(choice) => {
+      tab.click(choice.title)
+      if choice != model.reach { model.run = none }
+      model.reach = choice
     }
     :flip_lock => {
       tab.click("Lock equal area")
@@ -140,7 +170,11 @@ fn in_storage(tab: BrowserTab) -> Design? {
 }
 
 // Each step is taken in one of the tabs, at random.
-fn expect_session_to_match_model(tab_count: Int, seed: Int) {
+fn expect_session_to_match_model(
+  tab_count: Int,
+  seed: Int,
+  next_step: fn(edit random.Rng) -> Step,
+) {
   first = Design(Standard.robinson.projection())
   tabs = List.filled_by(tab_count, _ => open_tab("/"))
   var models = List.filled(tab_count, Model(first)), kept = copy first
@@ -149,23 +183,37 @@ fn expect_session_to_match_model(tab_count: Int, seed: Int) {
     which = if tab_count == 1 { 0 } else { dice.below(tab_count) }
     tab = tabs[which]
     edit model = models[which]
-    take_step(tab, edit model, edit kept, random_step(edit dice))
+    take_step(tab, edit model, edit kept, next_step(edit dice))
     expect shown(tab) == model.now()
     expect (in_storage(tab) else first) == kept
     expect tab.is_checked("Lock equal area") == model.now().is_locked
     expect tab.is_disabled("Undo") == (model.at == 0)
     expect tab.is_disabled("Redo") == (model.at == model.entries.size - 1)
   }
+
+  for which, tab in tabs {
+    for earlier in reverse models[which].entries[..models[which].at] {
+      tab.click("Undo")
+      expect shown(tab) == earlier.design
+    }
+
+    expect tab.is_disabled("Undo")
+  }
 }
 
 test "changes, links, Undo, Redo and reloads agree with a plain list of designs" {
   set_time_limit(120s)
-  expect_session_to_match_model(1, each(0..6))
+  expect_session_to_match_model(1, each(0..6), random_step)
 }
 
 test "two tabs that take turns agree with a list of designs each" {
   set_time_limit(120s)
-  expect_session_to_match_model(2, each(6..10))
+  expect_session_to_match_model(2, each(6..10), random_step)
+}
+
+test "runs of arrow keys, and whatever ends them, agree with that list too" {
+  set_time_limit(120s)
+  expect_session_to_match_model(1, each(0..6), random_key_step)
 }
 
 data Named { name: Text, design: Design }
