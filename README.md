@@ -25,7 +25,8 @@ has only been tried in Chromium.
 - **Export table** gives the parallels or the grid's points as CSV, and **Copy link** gives an
   address that holds the whole projection.
 
-The arrow keys move handles, pins and the globe. Ctrl+Z undoes a change to the projection.
+The arrow keys move handles, pins and the globe. Ctrl+Z undoes a change to the projection, and
+Undo goes back up to 200 steps.
 
 ## The rules that it keeps
 
@@ -96,7 +97,7 @@ tabs.
 - A straight line's length, against the rhumb line and a slow sum, to 1 km on the standards and 0.5%
   on the most jagged maps.
 - Undo, Redo and what's saved, against a plain list of designs, in one tab and in two, and with
-  blends and kept designs too.
+  runs of arrow keys, blends and kept designs too.
 - A run of arrow keys, against one drag.
 - Which handle or pin a press takes, against their measured middles, on crowded maps at four widths.
 - Comparing, the other controls and the export, by page tests.
@@ -114,6 +115,9 @@ place's point on the map, which is proved never to stop with an error.
   Mercator is only Mercator up to 70°, and its scores are those of the capped map.
 - Where handles or pins crowd together, a press takes the one whose middle is nearest, and that's the
   one that lights up under the mouse. If two have the very same middle, it takes the one on top.
+- A run of arrow keys on one handle is one step to undo, as a drag is, and no step if it ends where
+  it began. Any other change to the design, a key on another handle, another Reach, Undo or Redo
+  ends the run. Each press is saved at once.
 - Within one drag, or one run of arrow keys on a handle, going back brings the map back exactly.
   A second drag isn't an Undo, though. A handle's neighbors slow down as they near a limit, so they
   don't retrace their steps. That shows most near a pole with the lock on, where a little of one

@@ -20,6 +20,10 @@ pub data Drag { handle: Handle, pointer: Int, origin: Pixel, before: Design }
 // What Undo and Redo bring back.
 data Version { shown: Design, own: Design }
 
+// Like a drag, a run of arrow keys only goes in the history once it's over, since it may yet come
+// back to where it began.
+data OpenRun { keys: KeyRun, start: Version }
+
 // Each tab keeps its own design for a reload, and the one that changed last is what the next visit
 // opens with. One notice is enough for a browser that can't save.
 live saved = storage.slot<Text>("bend-a-world-map.design", "")
@@ -36,14 +40,15 @@ var own = design_code.read(@saved_for_tab.value)
 pub var current = @own
 pub var reach = Reach.medium
 pub var drag: Drag? = none
-var key_run: KeyRun? = none
+var open_run: OpenRun? = none
 var history = undo.History<Version>.new(max_steps: 200)
 
 pub live standard = standards.matching(@current.map)
 pub live entry = kept.matching(library.entries, @current)
 pub live score = scores.score(@current.map)
-pub live can_undo = @history.can_undo()
-pub live can_redo = @history.can_redo()
+live is_run_a_step = @open_run is some(run) and run.keys.design() != run.start.shown
+pub live can_undo = @is_run_a_step or @history.can_undo()
+pub live can_redo = not @is_run_a_step and @history.can_redo()
 
 // This also runs as the page opens, since another tab may replace the design that it opened with.
 task save_for_reload {
@@ -52,7 +57,10 @@ task save_for_reload {
   @saved_for_tab.set(design_code.write(@own))
 }
 
-pub fn set_reach(choice: Reach) { @reach = choice }
+pub fn set_reach(choice: Reach) {
+  if choice != @reach { end_run() }
+  @reach = choice
+}
 
 pub fn start_from(choice: Standard) {
   change_to(Design(choice.projection(), wants_lock: @current.is_locked))
@@ -65,10 +73,24 @@ pub fn open_kept(design: Design) {
 }
 
 pub fn nudge(handle: Handle, steps: Int) {
-  var run = key_runs.resumed(@key_run, @current, handle, @reach)
-  run.press(steps)
-  change_to(run.design())
-  @key_run = run
+  finish_drag()
+  before = @current
+  var keys = key_runs.resumed(@open_run?.keys, before, handle, @reach)
+  if keys != @open_run?.keys { end_run() }
+  start = @open_run?.start else Version { shown: before, own: @own }
+  keys.press(steps)
+  @open_run = OpenRun { keys, start }
+  @current = keys.design()
+  if @current == before { return }
+
+  // Coming back to a link's map leaves it only looked at.
+  save(if @current == start.shown { start.own } else { @current })
+  announce_challenges(before)
+}
+
+fn end_run() {
+  if @is_run_a_step and @open_run is some(run) { @history.record(run.start) }
+  @open_run = none
 }
 
 pub fn set_lock(is_locked: Bool) {
@@ -104,9 +126,14 @@ fn change_to(next: Design) {
 
 fn keep_step(before: Design) {
   if before == @current { return }
-  @history.record(Version { shown: before, own: @own })
+  record_step(before)
   save(@current)
   announce_challenges(before)
+}
+
+fn record_step(before: Design) {
+  end_run()
+  @history.record(Version { shown: before, own: @own })
 }
 
 // The list of challenges is usually out of sight while the map is being bent.
@@ -127,18 +154,20 @@ fn save(design: Design) {
 // Looking at someone else's design doesn't replace the saved one, until it's changed.
 pub fn open_shared(shared: Design) {
   finish_drag()
-  if shared != @current { @history.record(Version { shown: @current, own: @own }) }
+  if shared != @current { record_step(@current) }
   @current = shared
 }
 
 pub fn undo_step() {
   finish_drag()
+  end_run()
   var version = Version { shown: @current, own: @own }
   if @history.undo(edit version) { restore(version) }
 }
 
 pub fn redo_step() {
   finish_drag()
+  end_run()
   var version = Version { shown: @current, own: @own }
   if @history.redo(edit version) { restore(version) }
 }

@@ -1,5 +1,5 @@
 import random
-import test_tabs { BrowserTab, css, open_tab, wait }
+import test_tabs { BrowserTab, css, open_blank_tab, open_tab, wait }
 import ./helpers {
   answer, chosen_start, drag_by, keep_as, kept_names, link_to, map_title, reading, square_grid_tab,
 }
@@ -341,7 +341,9 @@ test "any run of arrow keys on a handle leaves the map that one drag as far woul
   start = each(Standard.all)
   var dice = random.new(u64(Int(start)))
   var design = Design(start.projection()).with_lock(dice.below(3) > 0)
-  tab = open_tab("/#{design_code.write(design)}")
+  tab = open_blank_tab()
+  tab.store(:local, "bend-a-world-map.design", "\"{design_code.write(design)}\"")
+  tab.visit("/")
   for chosen in Reach.all {
     handle = random_handle(edit dice)
     label = handle.title() + if handle is :height(_) { ", on the map" } else { "" }
@@ -435,4 +437,49 @@ test "a run of arrow keys on one handle is one step" {
   expect chosen_start(tab) == ["Plate carrée"]
   tab.click("Redo")
   expect reading(tab, "Length at 45°") == "1.11"
+}
+
+test "a run that ends where it began is no step, and leaves Redo alone" {
+  tab = square_grid_tab()
+  for button in ["Mollweide", "Undo"] { tab.click(button) }
+  tab.press_in("Length at 45°", "right")
+  expect tab.is_disabled("Redo")
+  tab.press("left")
+  tab.click("Redo")
+  expect chosen_start(tab) == ["Mollweide"]
+  for _ in 0..2 { tab.click("Undo") }
+  expect chosen_start(tab) == ["Robinson"] and tab.is_disabled("Undo")
+}
+
+test "another Reach, a Redo or a drag ends a run, and what changes nothing doesn't" {
+  (between, after_undo) = each(
+    ("another reach", "1.10"),
+    ("redo", "1.10"),
+    ("drag", "1.10"),
+    ("same reach", "1.00"),
+    ("click", "1.00"),
+  )
+
+  tab = square_grid_tab()
+  tab.press_in("Length at 45°", "shift+right")
+  match between {
+    "another reach" => for button in ["Wide", "Medium"] { tab.click(button) }
+    "redo" => tab.press("ctrl+shift+z")
+    "drag" => drag_by(tab, "Spacing at 45°", half_a_spacing(tab), 0.0)
+    "same reach" => tab.click("Medium")
+    else => tab.click("Length at 45°")
+  }
+
+  tab.press_in("Length at 45°", "shift+right")
+  tab.click("Undo")
+  expect reading(tab, "Length at 45°") == after_undo
+}
+
+test "Undo goes back 200 steps" {
+  set_time_limit(120s)
+  tab = square_grid_tab()
+  for step in 0..200 { tab.press_in("Spacing at {step % 2 * 90}°", "right") }
+  for _ in 0..199 { tab.press("ctrl+z") }
+  tab.click("Undo")
+  expect chosen_start(tab) == ["Plate carrée"] and tab.is_disabled("Undo")
 }

@@ -110,3 +110,15 @@ test "a tab that's reloaded still has its own design, whatever another tab has s
   expect chosen_start(working) == ["Plate carrée"]
   expect chosen_start(open_tab("/")) == ["Mollweide"]
 }
+
+test "arrow keys that bring a link's map back as it was leave one's own design saved" {
+  link = friends_link()
+  square_grid_tab().close()
+  tab = open_tab(link)
+  tab.press_in("Length at 0°", "shift+left")
+  expect reading(open_tab("/"), "Length at 0°") == "0.90"
+  tab.press("shift+right")
+  expect shows_lambert(tab) and chosen_start(open_tab("/")) == ["Plate carrée"]
+  tab.click("Undo")
+  expect chosen_start(tab) == ["Plate carrée"]
+}
