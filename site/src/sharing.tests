@@ -1,5 +1,5 @@
-import test_tabs { BrowserTab, open_tab }
-import ./helpers { chosen_start, reading, square_grid_tab }
+import test_tabs { BrowserTab, css, open_tab }
+import ./helpers { chosen_start, copied_link, reading, square_grid_tab }
 
 with test_tabs
 
@@ -33,12 +33,32 @@ test "the design is still there after a reload, and so is an Undo or a Redo" {
   expect chosen_start(tab) == ["Mercator"]
 }
 
-test "a link opens its design, and Undo or a reload brings one's own back" {
+test "a link opens its design, and Undo brings one's own back" {
   link = friends_link()
   square_grid_tab().close()
   tab = open_tab(link)
   expect shows_lambert(tab)
-  if each(true, false) { tab.click("Undo") } else { tab.reload() }
+  tab.click("Undo")
+  expect chosen_start(tab) == ["Plate carrée"]
+}
+
+fn shown_scores(tab: BrowserTab) -> List<Text> { tab.texts(css(".score strong")) }
+
+test "a link's map outlasts reloads without being saved, and one Undo brings one's own back" {
+  friend = open_tab("/", browser: "friend")
+  friend.press_in("Length at 45°", "shift+right")
+  link = "/#{copied_link(friend).cut('#').1 else ""}"
+  square_grid_tab().close()
+  tab = open_tab(link)
+  for _ in 0..2 {
+    tab.reload()
+    expect shown_scores(tab) == ["21.6%", "22.5°", "29.6%"]
+  }
+
+  expect chosen_start(open_tab("/")) == ["Plate carrée"]
+  tab.click("Undo")
+  expect chosen_start(tab) == ["Plate carrée"] and tab.is_disabled("Undo")
+  tab.reload()
   expect chosen_start(tab) == ["Plate carrée"]
 }
 
