@@ -51,6 +51,15 @@ fn random_key_step(edit dice: random.Rng) -> Step {
   }
 }
 
+// Mostly links and reloads, so that each comes after the other.
+fn random_link_step(edit dice: random.Rng) -> Step {
+  match dice.below(4) {
+    0 => :link(Standard.all[dice.below(3)])
+    1 => :reload
+    else => random_key_step(edit dice)
+  }
+}
+
 data Entry { design: Design, is_from_link: Bool = false }
 
 // A run of arrow keys, and the list as it was before the first of them.
@@ -161,6 +170,7 @@ fn take_step(tab: BrowserTab, edit model: Model, edit kept: Design, step: Step) 
     :reload => {
       tab.reload()
       model = Model(model.own())
+      model.show(Entry { design: now, is_from_link: true })
     }
   }
 }
@@ -214,6 +224,11 @@ test "two tabs that take turns agree with a list of designs each" {
 test "runs of arrow keys, and whatever ends them, agree with that list too" {
   set_time_limit(120s)
   expect_session_to_match_model(1, each(0..6), random_key_step)
+}
+
+test "a reload shows what was showing, and saves nothing, whatever came before it" {
+  set_time_limit(120s)
+  expect_session_to_match_model(2, each(0..3), random_link_step)
 }
 
 data Named { name: Text, design: Design }
