@@ -131,9 +131,13 @@ place's point on the map, which is proved never to stop with an error.
   error is Tissot's ω.
 - Choosing a standard that isn't equal-area turns the lock off.
 - The browser keeps the projection, but not the pins, the view or the steps to undo. Each tab has
-  its own, which outlasts a reload, and the last one to change is what a new tab opens with. Opening
-  a link doesn't replace it until you make a change, and undoing that change puts it back. Going to
-  and from a link by Undo and Redo isn't a change.
+  its own, which outlasts a reload. The last tab to change its design, by Undo too, is what a new tab
+  opens with.
+- Opening a link doesn't replace your design until you make a change. Undoing that change puts the
+  tab's own design back, and so does a run of arrow keys that ends where it began. Going to and from
+  a link by Undo and Redo isn't a change.
+- A reload shows the map that was showing. If that's a link's, unchanged, it still isn't saved as
+  yours, and one Undo brings yours back.
 
 ### Kept designs
 

@@ -31,17 +31,24 @@ live saved = storage.slot<Text>("bend-a-world-map.design", "")
 live saved_for_tab =
   storage.slot<Text>("bend-a-world-map.tab-design", "", area: :session, shows_notice: false)
 
+// The link that the tab is looking at, if any, which only a reload opens with.
+live link_for_tab =
+  storage.slot<Text>("bend-a-world-map.tab-link", "", area: :session, shows_notice: false)
+
 // The student's latest design, which is the one to save. It's also the one that's showing, except
 // during a drag and while a link is being looked at.
 var own = design_code.read(@saved_for_tab.value)
   else design_code.read(@saved.value)
   else Design(Standard.robinson.projection())
 
-pub var current = @own
+pub var current = design_code.read(@link_for_tab.value) else @own
 pub var reach = Reach.medium
 pub var drag: Drag? = none
 var open_run: OpenRun? = none
-var history = undo.History<Version>.new(max_steps: 200)
+var history = first_history(@current, @own)
+
+// What's showing, but for a drag that's under way.
+live resting = @drag?.before else @current
 
 pub live standard = standards.matching(@current.map)
 pub live entry = kept.matching(library.entries, @current)
@@ -52,9 +59,17 @@ pub live can_redo = not @is_run_a_step and @history.can_redo()
 
 // This also runs as the page opens, since another tab may replace the design that it opened with.
 task save_for_reload {
-  restart on @own
+  restart on @own, @resting
 
   @saved_for_tab.set(design_code.write(@own))
+  @link_for_tab.set(if @resting == @own { "" } else { design_code.write(@resting) })
+}
+
+// If the page opens on a link's map, the student's own is one Undo away.
+fn first_history(shown: Design, own_design: Design) -> undo.History<Version> {
+  var steps = undo.History<Version>.new(max_steps: 200)
+  if shown != own_design { steps.record(Version { shown: own_design, own: own_design }) }
+  steps
 }
 
 pub fn set_reach(choice: Reach) {

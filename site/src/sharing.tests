@@ -142,3 +142,10 @@ test "arrow keys that bring a link's map back as it was leave one's own design s
   tab.click("Undo")
   expect chosen_start(tab) == ["Plate carrée"]
 }
+
+test "a reload in the middle of a drag shows the map from before it, and isn't taken for a link" {
+  tab = square_grid_tab()
+  helpers.pull(tab, "Length at 45°", -40.0, 0.0)
+  tab.reload()
+  expect chosen_start(tab) == ["Plate carrée"] and tab.is_disabled("Undo")
+}
