@@ -149,3 +149,18 @@ test "a reload in the middle of a drag shows the map from before it, and isn't t
   tab.reload()
   expect chosen_start(tab) == ["Plate carrée"] and tab.is_disabled("Undo")
 }
+
+// What follows the `#` in Robinson's link.
+fn robinsons_code() -> Text {
+  copied_link(open_tab("/", browser: "friend")).cut('#').1 else ""
+}
+
+test "Robinson's link opens, but not with its 245th character changed" {
+  code = robinsons_code()
+  tab = square_grid_tab()
+  tab.visit("/#{code[..244]}A{code[245..]}")
+  expect tab.is_visible("That link is damaged, so it wasn't opened.")
+  expect chosen_start(tab) == ["Plate carrée"]
+  tab.visit("/#{code}")
+  expect shown_scores(tab) == ["19.4%", "21.2°", "26.7%"]
+}
