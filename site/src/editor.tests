@@ -5,13 +5,14 @@ import ./helpers {
 }
 import ./rules/design { Curve }
 import ./rules/equal_area
+import ./rules/link_code
 
 with test_tabs
 
 // The whole design that the page holds.
 fn shown(tab: BrowserTab) -> Design? {
   tab.click("Copy link")
-  design_code.read((tab.copied() else "").cut('#').1 else "")
+  link_code.read((tab.copied() else "").cut('#').1 else "")
 }
 
 type Step =

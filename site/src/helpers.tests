@@ -2,7 +2,7 @@
 import test_tabs { BrowserTab, css, open_blank_tab, open_tab, wait }
 import ./drawing/paths { Pixel }
 import ./rules/design { Design }
-import ./rules/design_code
+import ./rules/link_code
 import ./rules/projection { Projection }
 
 // On the plate carrée, a degree is 912/360 units of the drawing, whose middle is at 500, 260.
@@ -22,7 +22,7 @@ pub fn touch_tab(width: Int) -> BrowserTab {
 }
 
 // An address that opens the page on this map.
-pub fn link_to(map: Projection) -> Text { "/#{design_code.write(Design(map))}" }
+pub fn link_to(map: Projection) -> Text { "/#{link_code.write(Design(map))}" }
 
 // The number that a handle stands for, as the page gives it.
 pub fn reading(tab: BrowserTab, handle: Str) -> Text {

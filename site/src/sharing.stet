@@ -3,13 +3,13 @@ import browser
 import router
 import widgets/toasts
 import ./editor
-import ./rules/design_code
+import ./rules/link_code
 
 pub action copy_link() {
   skip if running
 
   (address, _) = window.location.href.cut('#')
-  if await Clipboard.write("{address}#{design_code.write(editor.current)}") {
+  if await Clipboard.write("{address}#{link_code.write(editor.current)}") {
     toasts.show("Copied a link to this projection.", kind: :success)
   } else {
     toasts.show("This browser wouldn't copy the link.", kind: :error)
@@ -21,7 +21,7 @@ task open_link {
 
   code = router.fragment()
   if code.is_empty() { return }
-  if design_code.read(code) is some(shared) {
+  if link_code.read(code) is some(shared) {
     editor.open_shared(shared)
     toasts.show("Opened the projection from the link.")
   } else {

@@ -164,3 +164,23 @@ test "Robinson's link opens, but not with its 245th character changed" {
   tab.visit("/#{code}")
   expect shown_scores(tab) == ["19.4%", "21.2°", "26.7%"]
 }
+
+test "a link that's damaged in any way is reported, and changes nothing" {
+  set_time_limit(120s)
+  code = robinsons_code()
+  (at, skipped) = each([0, 3, 8, 9, 500, code.size - 1].flat_map(at => [(at, 0), (at, 1)]))
+  tab = square_grid_tab()
+
+  // The browser and the router give some of these a meaning of their own.
+  for other in ["B", "%", "#", "?", ".", "é", ""] {
+    damaged = "{code[..at]}{other}{code[at + skipped..]}"
+    if damaged == code { continue }
+    tab.visit("/#{damaged}")
+    expect tab.texts(css(".toast")).all(it => it.contains("That link is damaged"))
+    tab.click("Dismiss")
+    expect chosen_start(tab) == ["Plate carrée"]
+  }
+
+  tab.click("Undo")
+  expect chosen_start(tab) == ["Robinson"] and tab.is_disabled("Undo")
+}
