@@ -73,8 +73,16 @@ breaks. That the points follow the great circle is only tested.
 
 **A link or a saved design opens exactly as it was.** Both hold the design as a code. It's proved
 that every design's code reads back as that design, lock included, and that a made-up code can't get
-round the rules above. But damage isn't always noticed: a link with one wrong character may open as
-a different map.
+round the rules above.
+
+**A damaged link opens nothing.** A link has a checksum before its code. It's proved that it's
+refused if any one character after the `#` is wrong, added or missing, or if it's cut short. That's
+proved of the text that the browser hands the page, which has had escapes such as `%41` decoded and
+a space at its end dropped. That the page then says so, and changes nothing, is only tested.
+
+Earlier links have no checksum, and it's proved that they still open. **Damage to an earlier link can
+go unnoticed,** so with one wrong character it may open as a different map. Copy it again for a
+link that's checked.
 
 **A kept design stays as it was kept,** until that very entry is replaced or deleted. Nothing else,
 in any tab, changes or loses it. Only these parts of that are proved:

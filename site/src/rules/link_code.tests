@@ -33,3 +33,11 @@ test "Robinson's link is refused with a letter or a digit wrong, or left out, an
     expect read(text[..at]) is none
   }
 }
+
+test "a link is refused if two characters have changed places" {
+  text = write(Design(Standard.robinson.projection()))
+  for at in 0..text.size - 1 {
+    swapped = "{text[..at]}{text[at + 1..at + 2]}{text[at..at + 1]}{text[at + 2..]}"
+    expect swapped == text or read(swapped) is none
+  }
+}
