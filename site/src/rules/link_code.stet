@@ -1,7 +1,7 @@
 // What follows the `#` in a link: a checksum, a dot, and the design's code.
 //
-// Earlier links have the code alone. The checksum comes first so that no link can be cut down to one
-// of those.
+// Earlier links have the code alone. The checksum comes first so that no link can be cut down to
+// one of those.
 import ./design { Design }
 import ./design_code
 
@@ -42,14 +42,11 @@ proof fn checksum_notices(a: [u8], b: [u8], at: Int) {
   claim checksum(a) != checksum(b)
 
   prove weighted(b) == weighted(a).with_item_at(at, weighted(b)[at])
-  prove weighted(a)[at] != weighted(b)[at]
 }
 
 proof fn checksum_fits(code: [u8]) {
   require code.size <= 968
   claim 0 <= checksum(code) <= code.size * 968 * 255
-
-  sum_bounds(weighted(code), term => term, 0, 968 * 255)
 }
 
 proof fn layout(shared: Design) {
@@ -68,15 +65,8 @@ pub proof fn wrong_character_is_refused(shared: Design, damaged: Str, at: Int) {
 
   found = read(damaged) else return
   layout(shared)
-  layout(found)
-  prove damaged == write(found)
   (code, other) = (design_code.write(shared), design_code.write(found))
-  if at > digits {
-    checksum_notices(other, code, at - digits - 1)
-  } else {
-    prove other == code
-    prove write(found) == write(shared)
-  }
+  if at > digits { checksum_notices(other, code, at - digits - 1) }
 }
 
 // Nor does it with one added or missing. A character may take up to four bytes.
@@ -85,7 +75,6 @@ pub proof fn wrong_size_is_refused(shared: Design, damaged: Str) {
   claim read(damaged) is none
 
   layout(shared)
-  if read(damaged) is some(found) { layout(found) }
 }
 
 // Nor if it's cut short.
