@@ -1,4 +1,4 @@
-import test_tabs { css, open_tab }
+import test_tabs { BrowserTab, css, open_tab }
 import ../helpers { keep_as, square_grid_tab, start_from }
 
 with test_tabs
@@ -115,4 +115,21 @@ test "a name that's too long for the chart keeps its end, on a phone too" {
     expect ends[at].x.is_near(starts[at].x + starts[at].width, 0.1) and ends[at].width > 25.0
     expect ends[at].x + ends[at].width <= label.x + label.width
   }
+}
+
+// The browser orders and joins the letters of each of these by themselves.
+fn name_pieces(tab: BrowserTab) -> List<Text> {
+  tab.texts(css(":is(.kept-name, .kept-name *):not(:has(*))"))
+}
+
+test "a name that fits the chart is drawn in one piece, in any script" {
+  tab = open_tab("/")
+  tab.resize(1400, 900)
+  names: List<Text> = ["خريطة Robinson", "מפה Mollweide", "الإسقاط المتوازن"]
+  for name in names { keep_as(tab, name) }
+  expect name_pieces(tab) == names
+
+  keep_as(tab, "Equal area attempt 10 (wide)")
+  long = name_pieces(tab)[3]
+  expect long.starts_with("Equal area") and long.ends_with("…(wide)")
 }
