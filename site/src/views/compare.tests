@@ -1,4 +1,6 @@
-import test_tabs { BrowserTab, css, open_tab }
+import random
+import test_tabs { BrowserTab, css, open_tab, wait }
+import unicode
 import ../helpers { keep_as, square_grid_tab, start_from }
 
 with test_tabs
@@ -132,4 +134,60 @@ test "a name that fits the chart is drawn in one piece, in any script" {
   keep_as(tab, "Equal area attempt 10 (wide)")
   long = name_pieces(tab)[3]
   expect long.starts_with("Equal area") and long.ends_with("…(wide)")
+}
+
+const words: List<Text> = [
+  "خريطة",
+  "المتوازن",
+  "מפה",
+  "ירושלים",
+  "Robinson",
+  "WWWWWW",
+  "ill",
+  "12",
+  "(2)",
+  "世界地図",
+  "🇫🇷🇩🇪",
+  "e\u{301}te\u{301}",
+]
+
+fn random_name(number: Int, edit dice: random.Rng) -> Text {
+  var name = ""
+  for _ in 0..=dice.below(4) {
+    name.add(words[dice.below(words.size)] + ["", " "][dice.below(2)])
+  }
+
+  "{name}{number}"
+}
+
+// Whether it's some whole characters from each end of the name, with an ellipsis between them.
+fn lacks_only_middle(shown: Str, name: Str) -> Bool {
+  (start, some(end)) = shown.cut_text("…") else return false
+  0 < start.size < name.size - end.size < name.size
+    and name.starts_with(start)
+    and name.ends_with(end)
+    and [start.size, name.size - end.size].all(cut => unicode.grapheme_start(name, cut) == cut)
+}
+
+test "any name is one piece on the chart, and loses its middle only for want of room" {
+  set_time_limit(120s)
+  var dice = random.new(u64(each(0..2)))
+  tab = open_tab("/")
+  names = List.filled_by(12, number => random_name(number, edit dice))
+  for name in names { keep_as(tab, name) }
+  for width in [320, 1400, 700, 390] {
+    tab.resize(width, 900)
+    wait(100ms)
+    pieces = name_pieces(tab)
+    expect pieces.size == names.size
+    expect not tab.overflows_horizontally(css(".kept-name, .kept-name *"))
+
+    // No one character here is 30 px wide.
+    room = 0.3 * tab.bounding_box(css(".chart")).width
+    for at, label in tab.bounding_boxes(css(".kept-name")) {
+      expect label.width <= room
+      if pieces[at] == names[at] { continue }
+      expect lacks_only_middle(pieces[at], names[at]) and label.width > room - 30.0
+    }
+  }
 }
