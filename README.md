@@ -108,6 +108,7 @@ tabs.
   runs of arrow keys, blends and kept designs too.
 - A run of arrow keys, against one drag.
 - Which handle or pin a press takes, against their measured middles, on crowded maps at four widths.
+- Names on the chart, in several scripts and at four widths.
 - Comparing, the other controls and the export, by page tests.
 
 The proofs say that an answer is right if the page gives one. They don't rule out an error or an
@@ -163,8 +164,9 @@ place's point on the map, which is proved never to stop with an error.
   that the browser can't store is refused.
 - If two tabs keep a design within the same few milliseconds, both are kept, even if that makes 13
   or repeats a name. If they change the very same entry in that time, the later change wins.
-- Kept designs are in the chart and the table, but don't count as standards to beat. A name that's
-  too long for the chart loses its middle, and keeps its end.
+- Kept designs are in the chart and the table, but don't count as standards to beat. The chart
+  draws a name in one piece, running the way that its first letter does. One that's too long loses
+  its middle, and keeps its end and its first character.
 
 ### Comparing
 

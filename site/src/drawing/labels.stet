@@ -10,9 +10,9 @@ const gap = 3.0
 // Any more, and a phone would have no room for the start of a name.
 const end_columns = 6
 
-// Divides a name into its start, which may be cut short, and its end, which always shows. The end
+// Divides a name into its start, which is cut short first, and its end. The end
 // is whole words if the last one is short enough, and otherwise at least one whole character.
-pub fn start_and_end(name: Str) -> (Text, Text) {
+fn start_and_end(name: Str) -> (Text, Text) {
   var at: Int = name.size, word_start: Int? = none
   while at > 0 {
     earlier = unicode.grapheme_start(name, at - 1)
@@ -23,6 +23,22 @@ pub fn start_and_end(name: Str) -> (Text, Text) {
 
   cut = word_start else at
   (name[..cut], name[cut..])
+}
+
+// The name without more and more of its middle. Its start goes before its end does, and the first
+// and last characters always stay.
+pub fn shortenings(name: Str) -> List<Text> {
+  characters = unicode.graphemes(name).list()
+  count = characters.size
+  end = min(unicode.grapheme_count(start_and_end(name).1), count - 2)
+  var found = List<Text>()
+  for kept in reverse 2..count {
+    from_end = min(end, kept - 1)
+    start = characters[..kept - from_end].join("")
+    found.push("{start.trim_end()}…{characters[count - from_end..].join("")}")
+  }
+
+  found
 }
 
 // A line of text or a dot. `start` is the middle of its left end.

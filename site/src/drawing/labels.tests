@@ -35,3 +35,14 @@ test "dividing a name loses nothing, and leaves it an end" (name: Text) {
   (start, end) = start_and_end(name)
   expect start + end == name and end.is_empty() == name.is_empty()
 }
+
+test "a name is shortened from the back of its start, and then from the front of its end" {
+  expect shortenings("My fair try") == [
+    "My fair…try", "My fai…try", "My fa…try", "My f…try", "My…try", "My…try", "M…try", "M…ry",
+    "M…y",
+  ]
+
+  expect shortenings("Mine") == ["M…ne", "M…e"]
+  expect shortenings("e\u{301}t🇫🇷") == ["e\u{301}…🇫🇷"]
+  expect shortenings("No").is_empty() and shortenings("").is_empty()
+}

@@ -29,13 +29,8 @@ figcaption { font-size: inherit; text-align: center; }
 .chart:has(.kept) { min-height: 20rem; }
 .chart svg { position: absolute; width: 100%; height: 100%; overflow: visible; }
 .chart path { stroke: var(--kept-tint); opacity: 0.45; vector-effect: non-scaling-stroke; }
-.kept-name { padding-inline: 0.15rem; border-radius: 0.2rem; translate: 0 -50%; color: var(--kept-tint); font-weight: 600; line-height: 1.2; background: var(--panel); }
-
-/* Only a name's start is cut short. If even its end is too wide, the last letters still show. */
-.chart .kept-name span { position: static; white-space: pre; }
-.kept-name > span { display: flex; justify-content: end; overflow: hidden; }
-.name-start { overflow: hidden; text-overflow: ellipsis; }
-.name-end { flex: none; }
+.kept-name { padding-inline: 0.15rem; border-radius: 0.2rem; translate: 0 -50%; color: var(--kept-tint); font-weight: 600; line-height: 1.2; background: var(--panel); overflow: hidden; }
+.chart .kept-name span { position: static; display: block; white-space: pre; }
 
 /* These labels would otherwise collide, or run off the chart. */
 .dot-gall_peters span { margin-top: -0.35rem; }

@@ -1,5 +1,6 @@
 // How the design compares with the standards and the kept designs: a chart, a table, and three
 // challenges.
+import browser
 import fields
 import icons { Icon }
 import extra/data_table
@@ -113,7 +114,6 @@ view KeptDots() {
   </svg>
   for index, rival in rivals.kept_rivals {
     <Dot name="" score={rival.score} class="dot kept" data-tip={rival.name}/>
-    (start, end) = labels.start_and_end(rival.name)
     <span
       class="kept-name"
       style.left="{@starts[index].x}%"
@@ -121,11 +121,32 @@ view KeptDots() {
       style.max-width="{labels.width}%"
       data-tip={rival.name}
     >
-      <span dir="auto">
-        <span class="name-start">{start}</span><span class="name-end">{end}</span>
-      </span>
+      <span key={rival.name} dir="auto" on.mount={keep_fitted(element, rival.name)}></span>
     </span>
   }
+}
+
+// A name is drawn as one piece of text, or the browser couldn't order and join its letters. So its
+// middle is cut out by measuring, which styles can't do.
+fn keep_fitted(label: HTMLElement, name: Text) {
+  // What's left of a name runs the same way as the whole of it.
+  label.text_content = name
+  label.dir = window.get_computed_style(label).direction
+
+  chart = label.closest(".chart") else panic("a name is on the chart")
+  ResizeObserver(_ => fit(label, name)).observe(chart)
+}
+
+fn fit(label: HTMLElement, name: Str) {
+  shorter = labels.shortenings(name)
+  if not overflows_with(label, name) or shorter.is_empty() { return }
+  first_to_fit = shorter.partition_point(text => overflows_with(label, text))
+  label.text_content = shorter[min(first_to_fit, shorter.size - 1)]
+}
+
+fn overflows_with(label: HTMLElement, text: Str) -> Bool {
+  label.text_content = text
+  label.scroll_width > label.client_width
 }
 
 view Dot(name: Str, score: Scores, ...span) {

@@ -107,16 +107,14 @@ test "a name that's too long for the chart keeps its end, on a phone too" {
   keep_as(tab, "Wider shoulders, take 1")
   start_from(tab, "Mollweide")
   keep_as(tab, "Wider shoulders, take 2")
-  expect tab.texts(css(".name-end")) == ["take 1", "take 2"]
-
-  ends = tab.bounding_boxes(css(".name-end"))
-  starts = tab.bounding_boxes(css(".name-start"))
-  for at, label in tab.bounding_boxes(css(".kept-name")) {
-    expect label.width <= 0.3 * tab.bounding_box(css(".chart")).width
-    expect label.x <= starts[at].x and starts[at].width > 25.0
-    expect ends[at].x.is_near(starts[at].x + starts[at].width, 0.1) and ends[at].width > 25.0
-    expect ends[at].x + ends[at].width <= label.x + label.width
+  wait(100ms)
+  for at, shown in tab.texts(css(".kept-name")) {
+    expect shown.starts_with("Wid") and shown.ends_with("…take {at + 1}")
   }
+
+  expect not tab.overflows_horizontally(css(".kept-name"))
+  room = 0.3 * tab.bounding_box(css(".chart")).width
+  expect tab.bounding_boxes(css(".kept-name")).map(label => label.width <= room) == [true, true]
 }
 
 // The browser orders and joins the letters of each of these by themselves.
@@ -190,4 +188,16 @@ test "any name is one piece on the chart, and loses its middle only for want of 
       expect lacks_only_middle(pieces[at], names[at]) and label.width > room - 30.0
     }
   }
+}
+
+test "a renamed design's label follows, and what's left of it runs the same way as the whole" {
+  tab = open_tab("/")
+  tab.resize(320, 900)
+  keep_as(tab, "Mine")
+  expect tab.attribute(css(".kept-name span"), "dir") == "ltr"
+  helpers.rename_to(tab, "Mine", "2027-01-09 מפה Mollweide")
+  wait(100ms)
+  [shown] = name_pieces(tab) else panic("there's one design")
+  expect shown.starts_with("2") and shown.ends_with("…lweide") and not shown.contains("מ")
+  expect tab.attribute(css(".kept-name span"), "dir") == "rtl"
 }
