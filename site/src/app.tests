@@ -271,6 +271,16 @@ test "the page fits a phone" {
   expect box.x + box.width <= 360.0
 }
 
+test "the curves' headings keep to their own plots, and the page doesn't scroll sideways" {
+  tab = open_tab("/")
+  tab.type("Compare with", "Mercator")
+  for width in [320, 340, 360, 375, 390, 400, 430, 700] {
+    tab.resize(width, 740)
+    expect not tab.overflows_horizontally(css("html"))
+    expect not tab.overflows_horizontally(css(".plots h2"))
+  }
+}
+
 test "the map glides to a new start, but follows a drag at once" {
   tab = open_tab("/")
   tab.set_reduced_motion(true)
