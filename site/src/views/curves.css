@@ -10,6 +10,7 @@
 }
 h2 { margin: 0; color: var(--tint); font: 700 0.95rem var(--font-sans); white-space: nowrap; }
 h2 small { color: var(--muted-foreground); font-size: 0.75rem; font-weight: 400; }
+@media (width < 25rem) { h2 small { display: block; } }
 
 /* Each label has no size of its own, so that its middle falls on its line. */
 .latitudes, .axis { display: flex; justify-content: space-between; color: var(--muted-foreground); font-size: 0.7rem; }
