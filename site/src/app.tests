@@ -1,5 +1,5 @@
 import math { tau }
-import test_tabs { BrowserTab, css, open_blank_tab, open_tab, wait }
+import test_tabs { BrowserTab, css, open_blank_tab, open_tab, role, wait }
 import ./helpers { chosen_start, drag_by, pull, reading, square_grid_tab }
 
 with test_tabs
@@ -278,6 +278,21 @@ test "the curves' headings keep to their own plots, and the page doesn't scroll 
     tab.resize(width, 740)
     expect not tab.overflows_horizontally(css("html"))
     expect not tab.overflows_horizontally(css(".plots h2"))
+  }
+}
+
+test "on a phone, a button's tip is right above or below it" {
+  set_time_limit(120s)
+  tab = open_tab("/")
+  tab.resize(each(320, 360, 375, 390), 1500)
+  tab.type("Compare with", "Mercator")
+  for label in ["Blend", "Smooth", "Wide"] {
+    tab.hover(css("h1"))
+    wait(1s)
+    tab.hover(label)
+    wait(1s)
+    (button, tip) = (tab.bounding_box(label), tab.bounding_box(role(:tooltip)))
+    expect 0.0 < max(button.y - tip.y - tip.height, tip.y - button.y - button.height) < 6.0
   }
 }
 

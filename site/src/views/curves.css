@@ -30,4 +30,5 @@ path { fill: none; vector-effect: non-scaling-stroke; stroke-linejoin: round; }
 .rival-curve { stroke: var(--rival-tint); stroke-width: 2; }
 
 .tools { display: flex; flex-wrap: wrap; align-items: center; gap: 0.5rem; }
+.tools .eyebrow { width: 2.85rem; } /* It's fixed for the same reason as Shading's, in map_panel.css. */
 .smooth { margin-inline-start: auto; }

@@ -8,6 +8,10 @@ h2 { flex: 1; max-width: 100%; overflow: hidden; text-overflow: ellipsis; white-
 
 .options { display: flex; flex-wrap: wrap; align-items: center; gap: 0.4rem 1.25rem; }
 .options label { display: flex; align-items: center; gap: 0.5rem; }
+
+/* The test browser turns capitals off as it places a tip, and that mustn't rewrap the options. */
+.row .eyebrow { width: 3.7rem; }
+
 .meridian { flex: 1 1 11rem; max-width: 20rem; margin-inline-start: auto; }
 .meridian input { flex: 1; min-width: 0; }
 .longitude { width: 2.8rem; font-size: 0.85rem; font-variant-numeric: tabular-nums; }
