@@ -4,7 +4,10 @@ import ./helpers {
   chosen_start, copied_link, delete_entry, keep_as, link_to, map_title, reading, square_grid_tab,
   start_from,
 }
+import ./rules/design { Design }
+import ./rules/link_code
 import ./rules/projection { Projection }
+import ./rules/standards { Standard }
 
 with test_tabs
 
@@ -118,6 +121,34 @@ test "a press that changes nothing isn't a step, and leaves Redo alone" {
   expect copied_link(tab) == link and not tab.is_disabled("Redo")
   tab.click("Undo")
   expect chosen_start(tab) == ["Robinson"]
+}
+
+const lock_notice =
+  "The equal-area lock keeps the map as it is. Unlock it to blend the spacing too."
+
+test "a press that the lock holds back says so, and isn't a step" {
+  tab = square_grid_tab()
+  tab.click("Lock equal area")
+  blend(tab, "Mercator")
+  expect tab.is_visible(lock_notice) and tab.is_checked("Lock equal area")
+  expect reading(tab, "Length at 60°") == "1.00" and reading(tab, "Spacing at 60°") == "0.50"
+  tab.click("Undo")
+  expect chosen_start(tab) == ["Plate carrée"] and not tab.is_checked("Lock equal area")
+
+  wait(10s)
+  tab.click("Blend")
+  expect reading(tab, "Spacing at 60°") == "1.50" and tab.count(css(".toast")) == 0
+}
+
+test "a press that's too small to change anything says so, and doesn't blame the lock" {
+  map = Standard.sinusoidal.projection()
+  near = Projection(map.lengths, map.spacings.map(spacing => spacing + 1))
+  is_locked = each(true, false)
+  tab = open_tab("/#{link_code.write(Design(near, wants_lock: is_locked))}")
+  expect tab.is_checked("Lock equal area") == is_locked
+  blend(tab, "Sinusoidal")
+  expect tab.is_visible("The two maps are too close to blend any further.")
+  expect not tab.is_visible(lock_notice)
 }
 
 test "a locked map stays locked and equal-area through a blend, and Undo brings it back" {
