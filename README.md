@@ -184,12 +184,14 @@ place's point on the map, which is proved never to stop with an error.
   rounded up. Reach makes no difference, and nor does the lock of the design that you compare with.
 - **With your lock on, the lock comes first.** The mean of two maps is seldom equal-area, even if
   both of them are. If it passes the check, it's used as it is. If not, the lengths go halfway and
-  the spacings follow them, as in a drag. Unlock first to get the plain mean.
+  the spacings follow them, as in a drag. Blend never turns the lock off, so unlock first to get the
+  plain mean.
 - A blend is one step to undo, which brings back exactly the design before it, and it's saved like
   any other bend. It never changes the other projection, a kept design or another control.
 - Blend is disabled while nothing is compared, or both projections are the same. A press can still
   change nothing, and then isn't a step: when your numbers are at most a millionth above the
-  other's, or when area is locked and only the spacings differ.
+  other's, or when area is locked and only the spacings differ. A notice then says so, and names the
+  lock if the press would have done something without it.
 
 ## The code
 

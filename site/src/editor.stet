@@ -119,8 +119,19 @@ pub fn blend_with(other: Projection) {
   claim never uses library.store
   claim never uses library.erase
 
-  change_to(@current.blended(other))
+  blended = @current.blended(other)
+  if blended == @current { toasts.show(why_unblended(other)) }
+  change_to(blended)
   glide()
+}
+
+// The lock is the reason just when the same press would do something without it.
+fn why_unblended(other: Projection) -> Text {
+  if @current.with_lock(false).blended(other).map == @current.map {
+    "The two maps are too close to blend any further."
+  } else {
+    "The equal-area lock keeps the map as it is. Unlock it to blend the spacing too."
+  }
 }
 
 // While this runs, the styles ease the drawings into their new shapes. The design itself has
