@@ -80,9 +80,8 @@ refused if any one character after the `#` is wrong, added or missing, or if it'
 proved of the text that the browser hands the page, which has had escapes such as `%41` decoded and
 a space at its end dropped. That the page then says so, and changes nothing, is only tested.
 
-Earlier links have no checksum, and it's proved that they still open. **Damage to an earlier link can
-go unnoticed,** so with one wrong character it may open as a different map. Copy it again for a
-link that's checked.
+Earlier links have no checksum, and it's proved that they still open. **Damage to an earlier link
+can go unnoticed,** so with one wrong character it may open as a different map.
 
 **A kept design stays as it was kept,** until that very entry is replaced or deleted. Nothing else,
 in any tab, changes or loses it. Only these parts of that are proved:
@@ -105,7 +104,7 @@ tabs.
 - A straight line's length, against the rhumb line and a slow sum, to 1 km on the standards and 0.5%
   on the most jagged maps.
 - Undo, Redo and what's saved, against a plain list of designs, in one tab and in two, and with
-  runs of arrow keys, blends and kept designs too.
+  links, reloads, runs of arrow keys, blends and kept designs too.
 - A run of arrow keys, against one drag.
 - Which handle or pin a press takes, against their measured middles, on crowded maps at four widths.
 - Names on the chart, in several scripts and at four widths.
@@ -122,8 +121,9 @@ place's point on the map, which is proved never to stop with an error.
   an area error, and doesn't get the label.
 - A length runs from a third of the parallel's true length up to 1.5, and a spacing up to 3. So
   Mercator is only Mercator up to 70°, and its scores are those of the capped map.
-- Where handles or pins crowd together, a press takes the one whose middle is nearest, and that's the
-  one that lights up under the mouse. If two have the very same middle, it takes the one on top.
+- Where handles or pins crowd together, a press takes the one whose middle is nearest, and that's
+  the one that lights up under the mouse. If two have the very same middle, it takes the one on
+  top.
 - A run of arrow keys on one handle is one step to undo, as a drag is, and no step if it ends where
   it began. Any other change to the design, a key on another handle, another Reach, Undo or Redo
   ends the run. Each press is saved at once.
@@ -140,8 +140,8 @@ place's point on the map, which is proved never to stop with an error.
   error is Tissot's ω.
 - Choosing a standard that isn't equal-area turns the lock off.
 - The browser keeps the projection, but not the pins, the view or the steps to undo. Each tab has
-  its own, which outlasts a reload. The last tab to change its design, by Undo too, is what a new tab
-  opens with.
+  its own, which outlasts a reload. The last tab to change its design, by Undo too, is what a new
+  tab opens with.
 - Opening a link doesn't replace your design until you make a change. Undoing that change puts the
   tab's own design back, and so does a run of arrow keys that ends where it began. Going to and from
   a link by Undo and Redo isn't a change.
@@ -198,7 +198,8 @@ place's point on the map, which is proved never to stop with an error.
 In site/src, `rules/` has the mathematics and the claims, and `drawing/` turns that into SVG paths.
 Neither has any state. `editor`, `viewer` and `travel` hold the state, `library` stores the kept
 designs, `rivals` has what the design is compared with, `sharing` handles links, and `views/` has
-the markup, with a style sheet beside each view.
+the markup, with a style sheet beside each view. `views/presses` decides which handle or pin a press
+is for.
 
 It uses Stet's look, data tables, undo, dialog, toasts, tooltips, shortcuts and icons. It leaves out
 extra/zoomable, since the whole map has to stay in sight while it's bent, and a drag on it already

@@ -48,7 +48,7 @@ var open_run: OpenRun? = none
 var history = first_history(@current, @own)
 
 // What's showing, but for a drag that's under way.
-live resting = @drag?.before else @current
+pub live resting = @drag?.before else @current
 
 pub live standard = standards.matching(@current.map)
 pub live entry = kept.matching(library.entries, @current)

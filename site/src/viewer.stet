@@ -22,7 +22,7 @@ pub live probe = Place.snapped(@aim.latitude, @aim.longitude)
 
 // During a drag the map keeps its scale, so that a handle stays under the pointer. It only shrinks
 // if it would otherwise leave the frame.
-pub live resting_map = editor.drag?.before.map else editor.current.map
+pub live resting_map = editor.resting.map
 
 pub live resting_scale =
   min(sheet.fitting_scale(@resting_map), sheet.fitting_scale(rivals.chosen?.map else @resting_map))

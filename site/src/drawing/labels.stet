@@ -10,8 +10,8 @@ const gap = 3.0
 // Any more, and a phone would have no room for the start of a name.
 const end_columns = 6
 
-// Divides a name into its start, which is cut short first, and its end. The end
-// is whole words if the last one is short enough, and otherwise at least one whole character.
+// Divides a name into its start, which is cut short first, and its end. The end is whole words if
+// the last one is short enough, and otherwise at least one whole character.
 fn start_and_end(name: Str) -> (Text, Text) {
   var at: Int = name.size, word_start: Int? = none
   while at > 0 {

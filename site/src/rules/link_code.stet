@@ -44,6 +44,7 @@ proof fn checksum_notices(a: [u8], b: [u8], at: Int) {
   prove weighted(b) == weighted(a).with_item_at(at, weighted(b)[at])
 }
 
+// A design's code has 968 characters, so its checksum never needs more than nine digits.
 proof fn checksum_fits(code: [u8]) {
   require code.size <= 968
   claim 0 <= checksum(code) <= code.size * 968 * 255
