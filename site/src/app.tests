@@ -102,6 +102,16 @@ test "the arrow keys move a handle, and the reach decides whether its neighbors 
   expect reading(tab, "Spacing at 60°") == "1.09"
 }
 
+test "an arrow key with Ctrl, Alt or ⌘ moves no handle and no pin" {
+  tab = open_tab("/")
+  for target in ["Length at 45°", css(".pin-b")] {
+    for key in ["ctrl+right", "alt+right", "meta+right"] { tab.press_in(target, key) }
+  }
+
+  expect reading(tab, "Length at 45°") == "0.76" and tab.is_disabled("Undo")
+  expect tab.name_of(css(".pin-b")) == "Pin B, at 40°N, 84°E"
+}
+
 test "Smooth lowers a narrow bump" {
   tab = square_grid_tab()
   tab.click("Narrow")

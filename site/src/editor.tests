@@ -491,6 +491,19 @@ test "another Reach, a Redo or a drag ends a run, and what changes nothing doesn
   expect reading(tab, "Length at 45°") == after_undo
 }
 
+test "a run goes on after a drag that's taken back, and on the same handle's twin on the map" {
+  tab = square_grid_tab()
+  tab.press_in("Length at 60°", "shift+left")
+  helpers.pull(tab, "Spacing at 30°", half_a_spacing(tab), 0.0)
+  expect reading(tab, "Spacing at 30°") == "1.50"
+  tab.press("escape")
+  tab.pointer_up()
+  tab.press_in("Length at 60°, on the map", "shift+left")
+  expect reading(tab, "Length at 60°") == "0.80"
+  tab.click("Undo")
+  expect chosen_start(tab) == ["Plate carrée"]
+}
+
 test "Undo goes back 200 steps" {
   set_time_limit(120s)
   tab = square_grid_tab()

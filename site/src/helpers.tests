@@ -81,6 +81,11 @@ pub fn copied_link(tab: BrowserTab) -> Text {
 pub fn map_title(tab: BrowserTab) -> Text { tab.texts(css(".map-panel h2"))[0] }
 pub fn kept_names(tab: BrowserTab) -> List<Text> { tab.texts(css(".entry-name")) }
 
+// What the notices say, without their buttons.
+pub fn notices(tab: BrowserTab) -> List<Text> {
+  tab.texts(css(".toast")).map(notice => notice.replace(" ×", ""))
+}
+
 // Chooses a standard, though a chart or a list may have its name too.
 pub fn start_from(tab: BrowserTab, title: Str) { tab.click(css(".starts button", text: title)) }
 

@@ -2,7 +2,7 @@
 import random
 import test_tabs { BrowserTab, css, open_tab, wait }
 import ./drawing/paths { Pixel }
-import ./helpers { link_to, reading, start_from, touch_tab }
+import ./helpers { link_to, reading, square_grid_tab, start_from, touch_tab }
 import ./rules/samples { jagged }
 import ./rules/standards { Standard }
 import ./travel { Pin }
@@ -181,6 +181,20 @@ test "a tap on a pin that's under another chooses its own route, and a hidden pi
     == ["Length at 0°, on the map"]
   tab.click(css("label", text: "Routes"))
   expect taken_from(tab, at, true) == ["Pin D"]
+}
+
+test "of two pins with the very same middle, a drag takes the one on top" {
+  tab = square_grid_tab()
+  for _ in 0..16 { tab.press_in(css(".pin-b"), "shift+left") }
+  for key in ["left", "left", "up", "up"] { tab.press(key) }
+  expect tab.texts(css(".card-first .ends")) == ["42°N, 78°W → 42°N, 78°W"]
+  expect tab.texts(css(".card-first b")) == ["0 km", "0 km"]
+
+  from = middles(tab, css(".pin-a"))[0]
+  degree = tab.bounding_box(css(".map")).width * 0.912 / 360.0
+  drag(tab, from, Pixel { ..from, x: from.x + 10.0 * degree }, false)
+  tab.pointer_up()
+  expect tab.texts(css(".card-first .ends")) == ["42°N, 78°W → 42°N, 68°W"]
 }
 
 test "between the two plots, the nearer handle is taken, and moves at its own plot's scale" {

@@ -1,5 +1,5 @@
 import test_tabs { BrowserTab, css, open_tab }
-import ./helpers { chosen_start, copied_link, reading, square_grid_tab }
+import ./helpers { chosen_start, copied_link, notices, reading, square_grid_tab }
 
 with test_tabs
 
@@ -109,6 +109,20 @@ test "a tab's damaged design gives way to the saved one, and that to Robinson's 
   tab.store(:local, "bend-a-world-map.design", damaged)
   tab.reload()
   expect chosen_start(tab) == ["Robinson"]
+}
+
+test "a damaged link's map that was stored for a reload gives way to one's own, quietly" {
+  tab = square_grid_tab()
+  tab.store(:session, "bend-a-world-map.tab-link", each(`"AAAA"`, "AAAA"))
+  tab.reload()
+  expect chosen_start(tab) == ["Plate carrée"] and tab.is_disabled("Undo")
+  expect notices(tab).is_empty()
+}
+
+test "a link to the design that's showing opens, but isn't a step" {
+  tab = open_tab("/")
+  tab.visit("/#{copied_link(tab).cut('#').1 else ""}")
+  expect tab.is_visible("Opened the projection from the link.") and tab.is_disabled("Undo")
 }
 
 test "two tabs keep their own designs, and the last change is the one that's saved" {

@@ -1,7 +1,7 @@
 import random
 import test_tabs { BrowserTab, css, open_tab, wait }
 import unicode
-import ../helpers { keep_as, square_grid_tab, start_from }
+import ../helpers { copied_link, keep_as, notices, square_grid_tab, start_from }
 
 with test_tabs
 
@@ -50,6 +50,24 @@ test "a challenge is ticked for as long as the design meets it" {
   expect tab.is_visible("Challenge met: Fair and shapely")
   for _ in 0..2 { tab.click("Undo") }
   expect tab.count(css(".met")) == 0
+}
+
+test "a challenge that Redo or a link brings back is ticked, but isn't announced" {
+  tab = open_tab("/")
+  for control in ["Equal Earth", "Lock equal area"] { tab.click(control) }
+  tab.press_in("Length at 60°", "shift+right")
+  expect tab.texts(css(".score strong")) == ["0.0%", "26.9°", "37.2%"]
+  expect notices(tab) == ["Challenge met: Fair and shapely"]
+
+  wait(10s)
+  tab.click("Undo")
+  expect tab.count(css(".met")) == 0
+  tab.click("Redo")
+  expect tab.texts(css(".met strong")) == ["Fair and shapely"] and notices(tab).is_empty()
+
+  friend = open_tab("/#{copied_link(tab).cut('#').1 else ""}", browser: "friend")
+  expect friend.texts(css(".met strong")) == ["Fair and shapely"]
+  expect notices(friend) == ["Opened the projection from the link."]
 }
 
 test "a score that's beyond the chart says so" {

@@ -170,3 +170,12 @@ test "the longest name fits a phone, and opening its entry there brings the map 
   wait(1s)
   expect 0.0 <= tab.bounding_box(css(".map")).y < 400.0
 }
+
+test "an entry that's only a little off equal area doesn't have the label" {
+  tab = open_tab("/")
+  start_from(tab, "Equal Earth")
+  tab.press_in("Length at 60°", "right")
+  keep_as(tab, "Nearly")
+  expect figures(tab, 1) == ["0.4%", "28.6°", "36.9%"]
+  expect tab.is_visible("Area is over 1% out at 29 of 90 checked latitudes")
+}
