@@ -1,6 +1,8 @@
-import math { tau }
-import test_tabs { BrowserTab, css, open_blank_tab, open_tab, role, wait }
-import ./helpers { chosen_start, drag_by, pull, reading, square_grid_tab }
+import test_tabs { BrowserTab, css, open_tab, role, wait }
+import ./helpers {
+  chosen_start, degree_on_screen, drag_by, on_square_grid, pull, reading, square_grid_tab,
+  touch_tab,
+}
 
 with test_tabs
 
@@ -76,11 +78,7 @@ test "Undo in the middle of a drag takes back just that drag" {
 }
 
 test "a second finger doesn't disturb a drag, and a canceled touch takes it back" {
-  tab = open_blank_tab()
-  tab.add_touch_screen()
-  tab.visit("/")
-  tab.click("Plate carrée")
-  wait(1s)
+  tab = on_square_grid(touch_tab(1280, height: 800))
   tab.finger_down("Length at 90°", 14.0, 14.0)
   tab.finger_move("Length at 90°", 14.0 - plot_width(tab) / 3.0, 14.0)
   tab.finger_down("Spacing at 30°", 14.0, 14.0, finger: 2)
@@ -164,14 +162,11 @@ test "the lock lets go for a standard that isn't equal-area, and Undo brings it 
   expect tab.is_checked("Lock equal area") and tab.is_visible("Equal area")
 }
 
-// The plate carrée takes 912 of the drawing's 1000 units, and is 2π radii wide.
-fn radius_on_screen(tab: BrowserTab) -> F64 { tab.bounding_box(css(".map")).width * 0.912 / tau }
-
 test "a parallel's end can be dragged on the map, and stays under the pointer" {
   tab = square_grid_tab()
   handle = "Length at 60°, on the map"
   start = tab.bounding_box(handle)
-  distance = radius_on_screen(tab) * tau / 8.0
+  distance = 45.0 * degree_on_screen(tab)
   pull(tab, handle, -distance, 0.0)
   expect reading(tab, "Length at 60°") == "0.75"
   expect tab.bounding_box(handle).x.is_near(start.x - distance, 1.0)
@@ -189,7 +184,7 @@ test "wherever a pin or a handle is held, it moves just as far as the pointer" {
   tab = square_grid_tab()
 
   // A pin stays on whole degrees, so the moves are counted in those.
-  degree = radius_on_screen(tab) * tau / 360.0
+  degree = degree_on_screen(tab)
   start = tab.bounding_box(target)
   (x, y) = (start.width * across, start.height * below)
   tab.point_at(target, x, y)
@@ -237,7 +232,7 @@ test "a parallel can be lowered on the map, but never past the ones below it" {
   handle = "Height of 60°, on the map"
   expect reading(tab, handle) == "1.05"
   expect tab.bounding_box(handle).y.is_near(tab.bounding_box("Length at 60°, on the map").y, 0.5)
-  drag_by(tab, handle, 0.0, radius_on_screen(tab) * 0.2)
+  drag_by(tab, handle, 0.0, 0.2.to_degrees() * degree_on_screen(tab))
   expect reading(tab, handle) == "0.85" and reading(tab, "Length at 60°") == "1.00"
 
   drag_by(tab, handle, 0.0, 300.0)

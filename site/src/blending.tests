@@ -1,8 +1,8 @@
 // The Blend button, from the page's side. The arithmetic is tested in rules/design.tests.
 import test_tabs { BrowserTab, css, open_tab, wait }
 import ./helpers {
-  chosen_start, copied_link, delete_entry, keep_as, link_to, map_title, reading, square_grid_tab,
-  start_from,
+  chosen_start, copied_link, delete_entry, half_a_spacing, keep_as, link_to, map_title, reading,
+  shown_scores, square_grid_tab, start_from,
 }
 import ./rules/design { Design }
 import ./rules/link_code
@@ -22,8 +22,6 @@ fn winkel_tab() -> BrowserTab {
   blend(tab, "Sinusoidal")
   tab
 }
-
-fn shown_scores(tab: BrowserTab) -> List<Text> { tab.texts(css(".score strong")) }
 
 test "the plate carrée and the sinusoidal blend into Winkel's projection" {
   tab = winkel_tab()
@@ -169,7 +167,7 @@ test "a locked map stays locked and equal-area through a blend, and Undo brings 
 test "a blend in the middle of a drag ends it, and Undo goes back to where it had got to" {
   tab = square_grid_tab()
   tab.type("Compare with", "Sinusoidal")
-  helpers.pull(tab, "Spacing at 45°", tab.bounding_box(css(".plot.spacing")).width / 6.0, 0.0)
+  helpers.pull(tab, "Spacing at 45°", half_a_spacing(tab), 0.0)
   tab.press_in("Blend", "enter")
   tab.point_at(css(".plot.spacing"), 10.0, 10.0)
   tab.pointer_up()

@@ -1,7 +1,8 @@
 import random
 import test_tabs { BrowserTab, css, open_blank_tab, open_tab, wait }
 import ./helpers {
-  answer, chosen_start, drag_by, keep_as, kept_names, link_to, map_title, reading, square_grid_tab,
+  answer, chosen_start, copied_code, drag_by, half_a_spacing, keep_as, kept_names, link_to,
+  map_title, reading, square_grid_tab,
 }
 import ./rules/design { Curve }
 import ./rules/equal_area
@@ -10,10 +11,7 @@ import ./rules/link_code
 with test_tabs
 
 // The whole design that the page holds.
-fn shown(tab: BrowserTab) -> Design? {
-  tab.click("Copy link")
-  link_code.read((tab.copied() else "").cut('#').1 else "")
-}
+fn shown(tab: BrowserTab) -> Design? { link_code.read(copied_code(tab)) }
 
 type Step =
   | start(Standard)
@@ -304,9 +302,6 @@ test "two tabs that also keep, open, rename and delete agree with one plain list
     expect shown(last) == named.design
   }
 }
-
-// The spacing plot runs from 0 to 3.
-fn half_a_spacing(tab: BrowserTab) -> F64 { tab.bounding_box(css(".plot.spacing")).width / 6.0 }
 
 test "a drag has the chosen reach, and is saved once it's let go" {
   tab = square_grid_tab()

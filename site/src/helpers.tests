@@ -6,17 +6,18 @@ import ./rules/link_code
 import ./rules/projection { Projection }
 
 // On the plate carrée, a degree is 912/360 units of the drawing, whose middle is at 500, 260.
-pub fn square_grid_tab() -> BrowserTab {
-  tab = open_tab("/")
+pub fn square_grid_tab() -> BrowserTab { on_square_grid(open_tab("/")) }
+
+pub fn on_square_grid(tab: BrowserTab) -> BrowserTab {
   tab.click("Plate carrée")
   wait(1s)  // The handles glide to their new places.
   tab
 }
 
-pub fn touch_tab(width: Int) -> BrowserTab {
+pub fn touch_tab(width: Int, height: Int = 1500) -> BrowserTab {
   tab = open_blank_tab()
   tab.add_touch_screen()
-  tab.resize(width, 1500)
+  tab.resize(width, height)
   tab.visit("/")
   tab
 }
@@ -30,6 +31,20 @@ pub fn reading(tab: BrowserTab, handle: Str) -> Text {
 }
 
 pub fn chosen_start(tab: BrowserTab) -> List<Text> { tab.texts(css(".starts [aria-pressed=true]")) }
+
+pub fn shown_scores(tab: BrowserTab) -> List<Text> { tab.texts(css(".score strong")) }
+
+// How many pixels on the screen stand for one unit of the map's drawing.
+pub fn map_zoom(tab: BrowserTab) -> F64 { tab.bounding_box(css(".map")).width / 1000.0 }
+
+// A degree of the plate carrée, in pixels. `equator` is how long that's drawn, in the drawing's
+// units.
+pub fn degree_on_screen(tab: BrowserTab, equator: F64 = 912.0) -> F64 {
+  map_zoom(tab) * equator / 360.0
+}
+
+// In pixels. The spacing plot runs from 0 to 3.
+pub fn half_a_spacing(tab: BrowserTab) -> F64 { tab.bounding_box(css(".plot.spacing")).width / 6.0 }
 
 // Presses on the middle of something, and moves by so many pixels without letting go.
 pub fn pull(tab: BrowserTab, target: Str, right: F64, down: F64) {
@@ -72,10 +87,38 @@ pub fn is_at(drawn: Pixel, exact: Pixel) -> Bool {
   drawn.x.is_near(exact.x, 0.06) and drawn.y.is_near(exact.y, 0.06)
 }
 
+// Where a route's strokes leave off, without the next one going on from there. Every stroke has to
+// be short, and after a break the route has to go on from the mirror image of that point.
+pub fn breaks(tab: BrowserTab, route: Str) -> List<Pixel> {
+  strokes = drawn_lines(tab, route)
+  var ends = List<Pixel>()
+  for at, stroke in strokes {
+    expect stroke.size == 2 and (stroke[1].x - stroke[0].x).abs() < 15.0
+    end = stroke[1]
+    if strokes.get(at + 1) is some(next) and not is_at(next[0], end) {
+      expect is_at(next[0], Pixel { x: 1000.0 - end.x, y: end.y })
+      ends.push(end)
+    }
+  }
+
+  ends
+}
+
+// Whether an outline, which has a corner at every degree, has one this near.
+pub fn is_on(tab: BrowserTab, outline: Str, pixel: Pixel, within: F64 = 2.0) -> Bool {
+  drawn_lines(tab, outline)[0]
+    .any(corner => (corner.x - pixel.x).hypot(corner.y - pixel.y) < within)
+}
+
 // The address that Copy link gives, which holds the whole design.
 pub fn copied_link(tab: BrowserTab) -> Text {
   tab.click("Copy link")
   tab.copied() else panic("nothing was copied")
+}
+
+// What follows the `#` in that address.
+pub fn copied_code(tab: BrowserTab) -> Text {
+  copied_link(tab).cut('#').1 else panic("the link has no code")
 }
 
 pub fn map_title(tab: BrowserTab) -> Text { tab.texts(css(".map-panel h2"))[0] }

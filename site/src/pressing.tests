@@ -2,7 +2,7 @@
 import random
 import test_tabs { BrowserTab, css, open_tab, wait }
 import ./drawing/paths { Pixel }
-import ./helpers { link_to, reading, square_grid_tab, start_from, touch_tab }
+import ./helpers { degree_on_screen, link_to, reading, square_grid_tab, start_from, touch_tab }
 import ./rules/samples { jagged }
 import ./rules/standards { Standard }
 import ./travel { Pin }
@@ -191,8 +191,7 @@ test "of two pins with the very same middle, a drag takes the one on top" {
   expect tab.texts(css(".card-first b")) == ["0 km", "0 km"]
 
   from = middles(tab, css(".pin-a"))[0]
-  degree = tab.bounding_box(css(".map")).width * 0.912 / 360.0
-  drag(tab, from, Pixel { ..from, x: from.x + 10.0 * degree }, false)
+  drag(tab, from, Pixel { ..from, x: from.x + 10.0 * degree_on_screen(tab) }, false)
   tab.pointer_up()
   expect tab.texts(css(".card-first .ends")) == ["42°N, 78°W → 42°N, 68°W"]
 }

@@ -1,5 +1,5 @@
 import test_tabs { BrowserTab, css, open_tab }
-import ./helpers { chosen_start, copied_link, notices, reading, square_grid_tab }
+import ./helpers { chosen_start, copied_code, notices, reading, shown_scores, square_grid_tab }
 
 with test_tabs
 
@@ -8,9 +8,9 @@ fn friends_link() -> Text {
   friend = open_tab("/", browser: "friend")
   friend.click("Plate carrée")
   friend.click("Lock equal area")
-  friend.click("Copy link")
+  code = copied_code(friend)
   expect friend.is_visible("Copied a link to this projection.")
-  "/#{(friend.copied() else "").cut('#').1 else ""}"
+  "/#{code}"
 }
 
 fn shows_lambert(tab: BrowserTab) -> Bool {
@@ -42,12 +42,10 @@ test "a link opens its design, and Undo brings one's own back" {
   expect chosen_start(tab) == ["Plate carrée"]
 }
 
-fn shown_scores(tab: BrowserTab) -> List<Text> { tab.texts(css(".score strong")) }
-
 test "a link's map outlasts reloads without being saved, and one Undo brings one's own back" {
   friend = open_tab("/", browser: "friend")
   friend.press_in("Length at 45°", "shift+right")
-  link = "/#{copied_link(friend).cut('#').1 else ""}"
+  link = "/#{copied_code(friend)}"
   square_grid_tab().close()
   tab = open_tab(link)
   for _ in 0..2 {
@@ -121,7 +119,7 @@ test "a damaged link's map that was stored for a reload gives way to one's own, 
 
 test "a link to the design that's showing opens, but isn't a step" {
   tab = open_tab("/")
-  tab.visit("/#{copied_link(tab).cut('#').1 else ""}")
+  tab.visit("/#{copied_code(tab)}")
   expect tab.is_visible("Opened the projection from the link.") and tab.is_disabled("Undo")
 }
 
@@ -165,9 +163,7 @@ test "a reload in the middle of a drag shows the map from before it, and isn't t
 }
 
 // What follows the `#` in Robinson's link.
-fn robinsons_code() -> Text {
-  copied_link(open_tab("/", browser: "friend")).cut('#').1 else ""
-}
+fn robinsons_code() -> Text { copied_code(open_tab("/", browser: "friend")) }
 
 test "Robinson's link opens, but not with its 245th character changed" {
   code = robinsons_code()

@@ -1,11 +1,11 @@
-import test_tabs { BrowserTab, css, open_blank_tab, open_tab, role, wait }
-import ./drawing/paths { Pixel }
-import ./helpers { drag_by, drawn_lines, is_at, link_to, placed_at, pull, square_grid_tab }
+import test_tabs { BrowserTab, css, open_tab, role }
+import ./helpers {
+  breaks, degree_on_screen, drag_by, drawn_lines, is_at, is_on, link_to, on_square_grid, placed_at,
+  pull, square_grid_tab, touch_tab,
+}
 import ./rules/projection { Projection }
 
 with test_tabs
-
-fn degree_on_screen(tab: BrowserTab) -> F64 { tab.bounding_box(css(".map")).width * 0.912 / 360.0 }
 
 // Where each stroke of a route starts and ends, across the drawing.
 fn strokes(tab: BrowserTab, route: Str) -> List<(F64, F64)> {
@@ -36,38 +36,29 @@ test "a route that crosses the edge is drawn in two parts, until the map is turn
   expect tab.texts(css(".card-second .detour")) == ["9,400 km"]
 }
 
-// Follows a route's strokes from its first pin to its last, and counts the breaks on the way.
+// Counts a route's breaks. It has to run from its first pin to its last, and break only at the
+// edge.
 fn breaks_between_pins(tab: BrowserTab, trip: Trip) -> Int {
-  var here = placed_at(tab, css(".pin-{trip.from.name}")), breaks = 0
-  for stroke in drawn_lines(tab, ".route-{trip.name}") {
-    if not is_at(stroke[0], here) {
-      expect is_on_edge(tab, here) and is_at(stroke[0], Pixel { x: 1000.0 - here.x, y: here.y })
-      breaks += 1
-    }
+  route = ".route-{trip.name}"
+  drawn = drawn_lines(tab, route)
+  expect is_at(drawn[0][0], placed_at(tab, css(".pin-{trip.from.name}")))
+  expect is_at(drawn[drawn.size - 1][1], placed_at(tab, css(".pin-{trip.to.name}")))
 
-    expect stroke.size == 2 and (stroke[1].x - stroke[0].x).abs() < 15.0
-    here = stroke[1]
-  }
-
-  expect is_at(here, placed_at(tab, css(".pin-{trip.to.name}")))
-  breaks
-}
-
-// The outline has a corner at every degree, and none of these maps has 4 units between two.
-fn is_on_edge(tab: BrowserTab, pixel: Pixel) -> Bool {
-  drawn_lines(tab, ".map .outline")[0]
-    .any(corner => (corner.x - pixel.x).hypot(corner.y - pixel.y) < 4.0)
+  // None of these maps has 4 units between two corners of its outline.
+  ends = breaks(tab, route)
+  for end in ends { expect is_on(tab, ".map .outline", end, within: 4.0) }
+  ends.size
 }
 
 test "every route is drawn from pin to pin, and breaks only at the edge, when its card says so" {
   set_time_limit(120s)
   tab = open_tab("/")
   tab.click(each("Robinson", "Mollweide", "Gall–Peters"))
-  for (meridian, breaks) in [("0", [0, 1, 0]), ("-85", [0, 0, 0]), ("180", [1, 0, 1])] {
+  for (meridian, counts) in [("0", [0, 1, 0]), ("-85", [0, 0, 0]), ("180", [1, 0, 1])] {
     tab.type("Central meridian", meridian)
-    expect Trip.all.map(trip => breaks_between_pins(tab, trip)) == breaks
+    expect Trip.all.map(trip => breaks_between_pins(tab, trip)) == counts
     for trip in Trip.all {
-      expect tab.has_text(css(".card-{trip.name}"), "Split") == (breaks[Int(trip)] == 1)
+      expect tab.has_text(css(".card-{trip.name}"), "Split") == (counts[Int(trip)] == 1)
     }
   }
 }
@@ -187,11 +178,7 @@ test "a pin that's hidden while it's held is let go" {
 }
 
 test "a second finger doesn't move a held pin, and a canceled touch puts it back" {
-  tab = open_blank_tab()
-  tab.add_touch_screen()
-  tab.visit("/")
-  tab.click("Plate carrée")
-  wait(1s)
+  tab = on_square_grid(touch_tab(1280, height: 800))
   pin = tab.bounding_box(css(".pin-b"))
   tab.finger_down(css(".pin-b"), pin.width / 2.0, pin.height / 2.0)
   tab.finger_move(css(".pin-b"), pin.width / 2.0 + 10.0 * degree_on_screen(tab), pin.height / 2.0)

@@ -1,13 +1,13 @@
 import random
 import test_tabs { BrowserTab, css, open_tab, wait }
 import unicode
-import ../helpers { copied_link, keep_as, notices, square_grid_tab, start_from }
+import ../helpers { copied_code, keep_as, notices, shown_scores, square_grid_tab, start_from }
 
 with test_tabs
 
 test "the cards give the plate carrée's scores, and how many standards each beats" {
   tab = square_grid_tab()
-  expect tab.texts(css(".score strong")) == ["57.1%", "16.8°", "28.5%"]
+  expect shown_scores(tab) == ["57.1%", "16.8°", "28.5%"]
   expect tab.texts(css(".score small"))
     == ["beats 1 of 7 standards", "beats 5 of 7 standards", "beats 5 of 7 standards"]
 
@@ -56,7 +56,7 @@ test "a challenge that Redo or a link brings back is ticked, but isn't announced
   tab = open_tab("/")
   for control in ["Equal Earth", "Lock equal area"] { tab.click(control) }
   tab.press_in("Length at 60°", "shift+right")
-  expect tab.texts(css(".score strong")) == ["0.0%", "26.9°", "37.2%"]
+  expect shown_scores(tab) == ["0.0%", "26.9°", "37.2%"]
   expect notices(tab) == ["Challenge met: Fair and shapely"]
 
   wait(10s)
@@ -65,7 +65,7 @@ test "a challenge that Redo or a link brings back is ticked, but isn't announced
   tab.click("Redo")
   expect tab.texts(css(".met strong")) == ["Fair and shapely"] and notices(tab).is_empty()
 
-  friend = open_tab("/#{copied_link(tab).cut('#').1 else ""}", browser: "friend")
+  friend = open_tab("/#{copied_code(tab)}", browser: "friend")
   expect friend.texts(css(".met strong")) == ["Fair and shapely"]
   expect notices(friend) == ["Opened the projection from the link."]
 }

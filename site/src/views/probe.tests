@@ -1,12 +1,12 @@
-import test_tabs { BrowserTab, css, open_blank_tab }
+import test_tabs { BrowserTab, css }
 import ../drawing/paths { Pixel }
-import ../helpers { drawn_lines, square_grid_tab }
+import ../helpers { drawn_lines, map_zoom, square_grid_tab, touch_tab }
 
 with test_tabs
 
 // The position is in the drawing's own units.
 fn point_at_map(tab: BrowserTab, x: F64, y: F64) {
-  zoom = tab.bounding_box(css(".map")).width / 1000.0
+  zoom = map_zoom(tab)
   tab.point_at(css(".map"), x * zoom, y * zoom)
 }
 
@@ -77,9 +77,7 @@ test "the globe faces the probed place, however the map is turned" {
 }
 
 test "a finger, which can't hover, probes the map with a tap" {
-  tab = open_blank_tab()
-  tab.add_touch_screen()
-  tab.visit("/")
+  tab = touch_tab(1280, height: 800)
   tab.tap(css(".map"))
   expect tab.texts(css(".place")) == ["0°, 0°"]
 }

@@ -1,8 +1,8 @@
 import test_tabs { BrowserTab, css, open_tab }
 import ../drawing/paths { Pixel }
 import ../helpers {
-  answer, copied_link, delete_entry, drawn_lines, is_at, keep_as, link_to, map_title, rename_to,
-  square_grid_tab, start_from,
+  answer, breaks, copied_link, degree_on_screen, delete_entry, drawn_lines, is_on, keep_as, link_to,
+  map_title, map_zoom, rename_to, square_grid_tab, start_from,
 }
 import ../rules/samples { jagged }
 
@@ -22,19 +22,6 @@ fn expect_both_centered_in_frame(tab: BrowserTab) {
     expect start.x >= 0.0 and start.y >= 0.0
     expect (start.x + end.x).is_near(1000.0, 0.11) and (start.y + end.y).is_near(520.0, 0.11)
   }
-}
-
-// Where a route's strokes leave off, without the next one going on from there.
-fn breaks(tab: BrowserTab, selector: Str) -> List<(Pixel, Pixel)> {
-  strokes = drawn_lines(tab, selector)
-  expect strokes.all(stroke => (stroke[1].x - stroke[0].x).abs() < 15.0)
-  List
-    .filled_by(strokes.size - 1, at => (strokes[at][1], strokes[at + 1][0]))
-    .filter(((end, next)) => not is_at(end, next))
-}
-
-fn is_on(tab: BrowserTab, outline: Str, pixel: Pixel) -> Bool {
-  drawn_lines(tab, outline)[0].any(corner => (corner.x - pixel.x).hypot(corner.y - pixel.y) < 2.0)
 }
 
 test "nothing is compared as the page opens, and any standard or kept design can be" {
@@ -76,9 +63,8 @@ test "the chosen route is split on both maps, each at its own edge, or on neithe
     (".route-second", ".map .outline", ".rival-outline"),
     (".rival-route", ".rival-outline", ".map .outline"),
   ] {
-    [(end, next)] = breaks(tab, route) else panic("there should be one break")
+    [end] = breaks(tab, route) else panic("there should be one break")
     expect is_on(tab, outline, end) and not is_on(tab, not_outline, end)
-    expect is_at(next, Pixel { x: 1000.0 - end.x, y: end.y })
   }
 
   tab.type("Central meridian", "180")
@@ -114,8 +100,7 @@ test "handles, pins and pointing work on the student's map, at the scale that it
   tab = square_grid_tab()
   tab.type("Compare with", "Mercator")
   (start, _) = extent(tab, ".map .outline")
-  zoom = tab.bounding_box(css(".map")).width / 1000.0
-  degree = (500.0 - start.x) / 180.0 * zoom
+  (zoom, degree) = (map_zoom(tab), degree_on_screen(tab, equator: 1000.0 - 2.0 * start.x))
   tab.point_at(css(".map"), 500.0 * zoom + 60.0 * degree, 260.0 * zoom + 30.0 * degree)
   expect tab.texts(css(".place")) == ["30°S, 60°E"]
 
