@@ -7,6 +7,7 @@ import ./helpers {
 import ./rules/design { Design }
 import ./rules/link_code
 import ./rules/projection { Projection }
+import ./rules/samples { even_map }
 import ./rules/standards { Standard }
 
 with test_tabs
@@ -110,7 +111,7 @@ test "Blend is disabled while nothing is compared, or both projections are the s
 
 test "a press that changes nothing isn't a step, and leaves Redo alone" {
   // Half a millionth rounds back up.
-  near = Projection(List.filled(91, 1_000_001), List.filled(90, 1_000_000))
+  near = even_map(1_000_001, 1_000_000)
   tab = open_tab(link_to(near))
   start_from(tab, "Mollweide")
   tab.click("Undo")
@@ -192,7 +193,7 @@ test "Blend comes after Compare with for the keys, and its tip says what it does
 }
 
 test "the keys still undo a blend that has disabled its own button" {
-  tab = open_tab(link_to(Projection(List.filled(91, 999_999), List.filled(90, 1_000_000))))
+  tab = open_tab(link_to(even_map(999_999, 1_000_000)))
   tab.type("Compare with", "Plate carrée")
   expect tab.bounding_box("Blend").width > 0.0  // This takes the test to a real browser.
   tab.press_in("Blend", "enter")

@@ -1,4 +1,4 @@
-import ./samples { jagged }
+import ./samples { even_map, jagged }
 import ./standards { Standard }
 
 fn start(standard: Standard, is_locked: Bool = false) -> Design {
@@ -113,10 +113,6 @@ test "smoothing lowers a bump in either curve, whether or not area is locked" {
   curve = each(Curve.all)
   bump = start(:sinusoidal, is_locked: each(false, true)).bent(curve, 45, 1_400_000, :narrow)
   expect 1.1 < reading(bump.smoothed(), curve, 45) < 1.35
-}
-
-fn even_map(length: Int, spacing: Int) -> Projection {
-  Projection(List.filled(91, length), List.filled(90, spacing))
 }
 
 test "a blend takes the mean of each length and spacing, and rounds halves up" {

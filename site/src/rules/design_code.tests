@@ -1,4 +1,5 @@
 import ./globe { Parallel }
+import ./samples { even_map }
 import ./standards { Standard }
 
 fn robinson_with(at: Int, replacement: [u8]) -> Text {
@@ -33,5 +34,5 @@ test "a code that's damaged, or that breaks a rule, is refused" {
 // People have kept links like this one, so it has to go on opening.
 test "a code of version 1 means what it always has" {
   code = "AQAAD0JA" + "AA9CQAAPQkAAD0JA".repeat(30) + "AAehIAAHoSAAB6Eg".repeat(30)
-  expect read(code) == Design(Projection(List.filled(91, 1_000_000), List.filled(90, 500_000)))
+  expect read(code) == Design(even_map(1_000_000, 500_000))
 }

@@ -1,21 +1,11 @@
-fn sinusoidal() -> Projection {
-  Projection(List.filled_by(91, parallel => true_length(parallel)), List.filled(90, one))
-}
-
-fn square_grid() -> Projection { Projection(List.filled(91, one), List.filled(90, one)) }
-
-fn with_one_spacing(band: Band, spacing: Int) -> Projection {
-  var spacings = List.filled(90, one)
-  spacings[band] = spacing
-  Projection(sinusoidal().lengths, spacings)
-}
+import ./samples { sinusoidal_with, square_grid }
 
 test "one band that's just over 1% out loses the label, wherever it is" {
   band = each(0, 44, 89)
-  expect verdict(with_one_spacing(band, 1_010_000)) == :equal_area
-  expect verdict(with_one_spacing(band, 1_010_001)) == :unequal(1)
-  expect verdict(with_one_spacing(band, 990_000)) == :equal_area
-  expect verdict(with_one_spacing(band, 989_999)) == :unequal(1)
+  expect verdict(sinusoidal_with([(band, 1_010_000)])) == :equal_area
+  expect verdict(sinusoidal_with([(band, 1_010_001)])) == :unequal(1)
+  expect verdict(sinusoidal_with([(band, 990_000)])) == :equal_area
+  expect verdict(sinusoidal_with([(band, 989_999)])) == :unequal(1)
 }
 
 test "a square grid enlarges areas by the secant of the latitude" {
@@ -42,7 +32,7 @@ test "spacing an equal-area map evenly makes the sinusoidal" {
 }
 
 test "a band that passes with little to spare is left alone when another one changes" {
-  before = with_one_spacing(80, 1_009_000)
+  before = sinusoidal_with([(80, 1_009_000)])
   expect with_lengths(before, before.lengths.map(length => Int(length))) == before
   asked = List.filled_by(90, band => if band < 10 { 1_200_000 } else { Int(before.spacings[band]) })
   expect with_spacings(before, asked).spacings[10..] == before.spacings[10..]
@@ -53,8 +43,8 @@ test "either curve can follow a jagged one" (noise: List<u16>) {
   jagged = Projection(values, values[..90])
   for followed in [
     spacings_follow(jagged),
-    with_lengths(sinusoidal(), values),
-    with_spacings(sinusoidal(), values[..90]),
+    with_lengths(sinusoidal_with([]), values),
+    with_spacings(sinusoidal_with([]), values[..90]),
     with_spacings(spacings_follow(jagged), values[..90]),
   ] {
     for band in 0..90 { expect area_scale(followed, band).is_near(1.0, 0.001) }

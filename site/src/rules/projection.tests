@@ -1,6 +1,5 @@
+import ./samples { even_map, square_grid }
 import ./standards { Standard }
-
-fn square_grid() -> Projection { Projection(List.filled(91, one), List.filled(90, one)) }
 
 test "with every length and spacing at one, a degree is the same size everywhere" {
   expect square_grid().locate(Place.at(-40, 75))
@@ -19,7 +18,7 @@ test "a place between two parallels is placed in proportion" {
 
 test "spacings of zero or less still leave the parallels in order" {
   spacing = each(0, -1, -one)
-  map = Projection(List.filled(91, 0), List.filled(90, spacing))
+  map = even_map(0, spacing)
   for latitude in -pole..pole { expect map.height_at(latitude) < map.height_at(latitude + 1) }
   expect map.width_at(pole - 1) > 0 and map.width_at(pole) == 0
 }

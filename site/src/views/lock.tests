@@ -1,16 +1,8 @@
 import test_tabs { BrowserTab, css, open_tab, wait }
 import ../helpers { drawn_lines, link_to, pull }
-import ../rules/globe { one }
-import ../rules/projection { Projection }
+import ../rules/samples { sinusoidal_with }
 
 with test_tabs
-
-// The sinusoidal, but with these bands at so many millionths of their true area.
-fn sinusoidal_with(scales: [(Int, Int)]) -> Projection {
-  var spacings = List.filled(90, one)
-  for (band, scale) in scales { spacings[band] = scale }
-  Projection(List.filled_by(91, parallel => globe.true_length(parallel)), spacings)
-}
 
 // This is all that the label says, so nothing can show beside it.
 fn expect_failures(tab: BrowserTab, count: Int) {
