@@ -2,6 +2,7 @@
 import test_tabs { BrowserTab, css, open_blank_tab, open_tab, wait }
 import ./drawing/paths { Pixel }
 import ./rules/design { Design }
+import ./rules/design_code
 import ./rules/link_code
 import ./rules/projection { Projection }
 
@@ -119,6 +120,14 @@ pub fn copied_link(tab: BrowserTab) -> Text {
 // What follows the `#` in that address.
 pub fn copied_code(tab: BrowserTab) -> Text {
   copied_link(tab).cut('#').1 else panic("the link has no code")
+}
+
+// The whole design that the page holds.
+pub fn shown_design(tab: BrowserTab) -> Design? { link_code.read(copied_code(tab)) }
+
+// The one that the next visit would open with, if any has been saved.
+pub fn saved_design(tab: BrowserTab) -> Design? {
+  design_code.read((try tab.stored(:local, "bend-a-world-map.design")).replace(`"`, ""))
 }
 
 pub fn map_title(tab: BrowserTab) -> Text { tab.texts(css(".map-panel h2"))[0] }
