@@ -176,58 +176,6 @@ fn take_step(tab: BrowserTab, edit model: Model, edit saved: Design, step: Step)
   }
 }
 
-// Each step is taken in one of the tabs, at random.
-fn expect_session_to_match_model(
-  tab_count: Int,
-  seed: Int,
-  next_step: fn(edit random.Rng) -> Step,
-) {
-  first = Design(Standard.robinson.projection())
-  tabs = List.filled_by(tab_count, _ => open_tab("/"))
-  var models = List.filled(tab_count, Model(first)), saved = copy first
-  var dice = random.new(u64(seed))
-  for _ in 0..40 {
-    which = if tab_count == 1 { 0 } else { dice.below(tab_count) }
-    tab = tabs[which]
-    edit model = models[which]
-    take_step(tab, edit model, edit saved, next_step(edit dice))
-    expect shown_design(tab) == model.now()
-    expect (saved_design(tab) else first) == saved
-    expect tab.is_checked("Lock equal area") == model.now().is_locked
-    expect tab.is_disabled("Undo") == (model.at == 0)
-    expect tab.is_disabled("Redo") == (model.at == model.stops.size - 1)
-  }
-
-  for which, tab in tabs {
-    for earlier in reverse models[which].stops[..models[which].at] {
-      tab.click("Undo")
-      expect shown_design(tab) == earlier.design
-    }
-
-    expect tab.is_disabled("Undo")
-  }
-}
-
-test "changes, links, Undo, Redo and reloads agree with a plain list of designs" {
-  set_time_limit(120s)
-  expect_session_to_match_model(1, each(0..6), random_step)
-}
-
-test "two tabs that take turns agree with a list of designs each" {
-  set_time_limit(120s)
-  expect_session_to_match_model(2, each(6..10), random_step)
-}
-
-test "runs of arrow keys, and whatever ends them, agree with that list too" {
-  set_time_limit(120s)
-  expect_session_to_match_model(1, each(0..6), random_key_step)
-}
-
-test "a reload shows what was showing, and saves nothing, whatever came before it" {
-  set_time_limit(120s)
-  expect_session_to_match_model(2, each(0..3), random_link_step)
-}
-
 data Named { name: Text, design: Design }
 
 const names: List<Text> = ["one", "ONE", "two", "Two", "three"]
@@ -269,34 +217,84 @@ fn title_for(design: Design, kept: [Named]) -> Text {
     else "Your projection"
 }
 
-test "two tabs that also keep, open, rename and delete agree with one plain list of names" {
-  set_time_limit(120s)
+// Each step is taken in one of the tabs, at random. With `keeps_designs`, about half of them are
+// steps on the kept designs.
+fn expect_session_to_match_model(
+  tab_count: Int,
+  seed: Int,
+  next_step: fn(edit random.Rng) -> Step,
+  keeps_designs: Bool = false,
+) {
   first = Design(Standard.robinson.projection())
-  tabs = [open_tab("/"), open_tab("/")]
-  var models = List.filled(2, Model(first)), saved = copy first, kept = List<Named>()
-  var dice = random.new(u64(each(0..3)))
+  tabs = List.filled_by(tab_count, _ => open_tab("/"))
+  var models = List.filled(tab_count, Model(first)), saved = copy first, kept = List<Named>()
+  var dice = random.new(u64(seed))
   for _ in 0..40 {
-    which = dice.below(2)
+    which = if tab_count == 1 { 0 } else { dice.below(tab_count) }
     tab = tabs[which]
     edit model = models[which]
-    if dice.below(2) == 0 {
-      take_step(tab, edit model, edit saved, random_step(edit dice))
-    } else {
+    if keeps_designs and dice.below(2) == 1 {
       take_kept_step(tab, edit model, edit saved, edit kept, edit dice)
+    } else {
+      take_step(tab, edit model, edit saved, next_step(edit dice))
     }
 
-    expect shown_design(tab) == model.now() and (saved_design(tab) else first) == saved
-    expect tab.is_disabled("Undo") == (model.at == 0)
-    expect tab.is_disabled("Redo") == (model.at == model.stops.size - 1)
-    for index, either in tabs {
-      expect kept_names(either) == kept.map(named => named.name)
-      expect map_title(either) == title_for(models[index].now(), kept)
+    expect_to_show(tab, model)
+    expect (saved_design(tab) else first) == saved
+    for index, any_tab in tabs {
+      expect kept_names(any_tab) == kept.map(named => named.name)
+      expect map_title(any_tab) == title_for(models[index].now(), kept)
     }
   }
 
-  last = open_tab("/")
+  for which, tab in tabs { expect_to_undo_all(tab, models[which]) }
+  if keeps_designs { expect_to_open_all(open_tab("/"), kept) }
+}
+
+fn expect_to_show(tab: BrowserTab, model: Model) {
+  expect shown_design(tab) == model.now()
+  expect tab.is_checked("Lock equal area") == model.now().is_locked
+  expect tab.is_disabled("Undo") == (model.at == 0)
+  expect tab.is_disabled("Redo") == (model.at == model.stops.size - 1)
+}
+
+fn expect_to_undo_all(tab: BrowserTab, model: Model) {
+  for earlier in reverse model.stops[..model.at] {
+    tab.click("Undo")
+    expect shown_design(tab) == earlier.design
+  }
+
+  expect tab.is_disabled("Undo")
+}
+
+fn expect_to_open_all(tab: BrowserTab, kept: [Named]) {
   for named in kept {
-    last.click("Open {named.name}")
-    expect shown_design(last) == named.design
+    tab.click("Open {named.name}")
+    expect shown_design(tab) == named.design
   }
+}
+
+test "changes, links, Undo, Redo and reloads agree with a plain list of designs" {
+  set_time_limit(120s)
+  expect_session_to_match_model(1, each(0..6), random_step)
+}
+
+test "two tabs that take turns agree with a list of designs each" {
+  set_time_limit(120s)
+  expect_session_to_match_model(2, each(6..10), random_step)
+}
+
+test "runs of arrow keys, and whatever ends them, agree with that list too" {
+  set_time_limit(120s)
+  expect_session_to_match_model(1, each(0..6), random_key_step)
+}
+
+test "a reload shows what was showing, and saves nothing, whatever came before it" {
+  set_time_limit(120s)
+  expect_session_to_match_model(2, each(0..3), random_link_step)
+}
+
+test "two tabs that also keep, open, rename and delete agree with one plain list of names" {
+  set_time_limit(120s)
+  expect_session_to_match_model(2, each(0..3), random_step, keeps_designs: true)
 }
