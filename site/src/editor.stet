@@ -1,6 +1,5 @@
 // The design that's being edited, its history, and the drag that's under way.
 import storage
-import extra/undo
 import widgets/toasts
 import ./drawing/paths { Pixel }
 import ./library
@@ -8,21 +7,14 @@ import ./rules/challenges
 import ./rules/design { Design, Reach }
 import ./rules/design_code
 import ./rules/handles { Handle }
+import ./rules/history { Action, History }
 import ./rules/kept
-import ./rules/key_runs { KeyRun }
 import ./rules/projection { Projection }
 import ./rules/scores
 import ./rules/standards { Standard }
 
-// Each move bends `before` afresh, so bringing the pointer back brings the design back.
-pub data Drag { handle: Handle, pointer: Int, origin: Pixel, before: Design }
-
-// What Undo and Redo bring back.
-data Version { shown: Design, own: Design }
-
-// Like a drag, a run of arrow keys only goes in the history once it's over, since it may yet come
-// back to where it began.
-data OpenRun { keys: KeyRun, start: Version }
+// Each move bends `resting` afresh, so bringing the pointer back brings the design back.
+data Drag { handle: Handle, pointer: Int, origin: Pixel, bent: Design }
 
 // Each tab keeps its own design for a reload, and the one that changed last is what the next visit
 // opens with. One notice is enough for a browser that can't save.
@@ -35,46 +27,65 @@ live saved_for_tab =
 live link_for_tab =
   storage.slot<Text>("bend-a-world-map.tab-link", "", area: :session, shows_notice: false)
 
-// The student's latest design, which is the one to save. It's also the one that's showing, except
-// during a drag and while a link is being looked at.
-var own = design_code.read(@saved_for_tab.value)
-  else design_code.read(@saved.value)
-  else Design(Standard.robinson.projection())
+var history = History(
+  design_code.read(@saved_for_tab.value)
+    else design_code.read(@saved.value)
+    else Design(Standard.robinson.projection()),
+  link: design_code.read(@link_for_tab.value),
+)
 
-pub var current = design_code.read(@link_for_tab.value) else @own
+var drag: Drag? = none
 pub var reach = Reach.medium
-pub var drag: Drag? = none
-var open_run: OpenRun? = none
-var history = first_history(@current, @own)
 
 // What's showing, but for a drag that's under way.
-pub live resting = @drag?.before else @current
+pub live resting = @history.now.shown
+pub live current = @drag?.bent else @resting
+pub live held_handle = @drag?.handle
 
 pub live standard = standards.matching(@current.map)
 pub live entry = kept.matching(library.entries, @current)
 pub live score = scores.score(@current.map)
-live is_run_a_step = @open_run is some(run) and run.keys.design() != run.start.shown
-pub live can_undo = @is_run_a_step or @history.can_undo()
-pub live can_redo = not @is_run_a_step and @history.can_redo()
+pub live can_undo = @history.can_undo()
+pub live can_redo = @history.can_redo()
 
 // This also runs as the page opens, since another tab may replace the design that it opened with.
 task save_for_reload {
-  restart on @own, @resting
+  restart on @history.now
 
-  @saved_for_tab.set(design_code.write(@own))
-  @link_for_tab.set(if @resting == @own { "" } else { design_code.write(@resting) })
+  now = @history.now
+  @saved_for_tab.set(design_code.write(now.own))
+  @link_for_tab.set(if now.shown == now.own { "" } else { design_code.write(now.shown) })
 }
 
-// If the page opens on a link's map, the student's own is one Undo away.
-fn first_history(shown: Design, own_design: Design) -> undo.History<Version> {
-  var steps = undo.History<Version>.new(max_steps: 200)
-  if shown != own_design { steps.record(Version { shown: own_design, own: own_design }) }
-  steps
+// Every action goes through here, and nothing else saves a design or announces a challenge.
+fn apply(action: Action) {
+  before = @history.now
+  @history.apply(action)
+  now = @history.now
+  is_change = action is :change(_) | :nudge(_, _, _) and now.shown != before.shown
+
+  // A step to or from a link changes nothing of the student's, so it mustn't be saved over what
+  // another tab has done since.
+  if is_change or now.own != before.own { @saved.set(design_code.write(now.own)) }
+  if is_change { announce_challenges(before.shown) }
 }
 
+// A drag that's still under way ends first, or its next move would wipe this action out.
+fn apply_after_drag(action: Action) {
+  finish_drag()
+  apply(action)
+}
+
+fn change_to(next: Design) { apply_after_drag(:change(next)) }
+pub fn nudge(handle: Handle, steps: Int) { apply_after_drag(:nudge(handle, @reach, steps)) }
+pub fn open_shared(shared: Design) { apply_after_drag(:open_link(shared)) }
+pub fn undo_step() { apply_after_drag(:undo) }
+pub fn redo_step() { apply_after_drag(:redo) }
+
+// A drag goes on, with the new reach.
 pub fn set_reach(choice: Reach) {
-  if choice != @reach { end_run() }
   @reach = choice
+  apply(:set_reach(choice))
 }
 
 pub fn start_from(choice: Standard) {
@@ -85,27 +96,6 @@ pub fn start_from(choice: Standard) {
 pub fn open_kept(design: Design) {
   change_to(design)
   glide()
-}
-
-pub fn nudge(handle: Handle, steps: Int) {
-  finish_drag()
-  before = @current
-  var keys = key_runs.resumed(@open_run?.keys, before, handle, @reach)
-  if keys != @open_run?.keys { end_run() }
-  start = @open_run?.start else Version { shown: before, own: @own }
-  keys.press(steps)
-  @open_run = OpenRun { keys, start }
-  @current = keys.design()
-  if @current == before { return }
-
-  // Coming back to a link's map leaves it only looked at.
-  save(if @current == start.shown { start.own } else { @current })
-  announce_challenges(before)
-}
-
-fn end_run() {
-  if @is_run_a_step and @open_run is some(run) { @history.record(run.start) }
-  @open_run = none
 }
 
 pub fn set_lock(is_locked: Bool) {
@@ -142,26 +132,6 @@ pub action glide() {
   await sleep(500ms)
 }
 
-// A drag that's still under way ends first, or its next move would wipe this change out.
-fn change_to(next: Design) {
-  finish_drag()
-  before = @current
-  @current = next
-  keep_step(before)
-}
-
-fn keep_step(before: Design) {
-  if before == @current { return }
-  record_step(before)
-  save(@current)
-  announce_challenges(before)
-}
-
-fn record_step(before: Design) {
-  end_run()
-  @history.record(Version { shown: before, own: @own })
-}
-
 // The list of challenges is usually out of sight while the map is being bent.
 fn announce_challenges(before: Design) {
   met_before = challenges.met_by(before.map)
@@ -172,46 +142,13 @@ fn announce_challenges(before: Design) {
   }
 }
 
-fn save(design: Design) {
-  @own = design
-  @saved.set(design_code.write(design))
-}
-
-// Looking at someone else's design doesn't replace the saved one, until it's changed.
-pub fn open_shared(shared: Design) {
-  finish_drag()
-  if shared != @current { record_step(@current) }
-  @current = shared
-}
-
-pub fn undo_step() {
-  finish_drag()
-  end_run()
-  var version = Version { shown: @current, own: @own }
-  if @history.undo(edit version) { restore(version) }
-}
-
-pub fn redo_step() {
-  finish_drag()
-  end_run()
-  var version = Version { shown: @current, own: @own }
-  if @history.redo(edit version) { restore(version) }
-}
-
-// A step to or from a link changes nothing of the student's, so it mustn't be saved over what
-// another tab has done since.
-fn restore(version: Version) {
-  @current = version.shown
-  if version.own != @own { save(version.own) }
-}
-
 // Only one handle is held at a time, so a second finger does nothing.
 pub fn grab(handle: Handle, event: PointerEvent) {
   if event.button != 0 or (@drag is some(held) and held.pointer != event.id) { return }
   finish_drag()
   glide.stop()
   origin = Pixel { x: event.client_x, y: event.client_y }
-  @drag = Drag { handle, pointer: event.id, origin, before: @current }
+  @drag = Drag { handle, pointer: event.id, origin, bent: @resting }
 }
 
 // `across` and `up` are how many pixels on the screen stand for a change of 1 in a handle's value.
@@ -223,15 +160,13 @@ pub fn pull(event: PointerEvent, across: F64, up: F64) {
     :height(_) => (held.origin.y - event.client_y) / up
   }
 
-  @current = held.handle.moved(held.before, offset, @reach)
+  @drag = Drag { ..held, bent: held.handle.moved(@resting, offset, @reach) }
 }
 
 pub fn is_held_by(event: PointerEvent) -> Bool { @drag?.pointer == event.id }
 
 pub fn finish_drag() {
-  if @drag.take() is some(held) { keep_step(held.before) }
+  if @drag.take() is some(held) { apply(:change(held.bent)) }
 }
 
-pub fn cancel_drag() {
-  if @drag.take() is some(held) { @current = held.before }
-}
+pub fn cancel_drag() { @drag = none }

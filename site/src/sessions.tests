@@ -95,12 +95,11 @@ fn Model.change(edit self, next: Design, edit saved: Design) {
 // The list becomes what it would be if the whole run so far had been one change.
 fn Model.press(edit self, curve: Curve, steps: Int, edit saved: Design) {
   before = @now()
-  keys = key_runs.resumed(none, before, :on_curve(curve, 45), @reach)
+  keys = KeyRun(:on_curve(curve, 45), @reach)
   var run = Run { curve, keys, stops: @stops, at: @at }
   if @run is some(last) and last.curve == curve { run = last }
-  run.keys.press(steps)
   (@stops, @at) = (run.stops, run.at)
-  @show(Stop { design: run.keys.design() })
+  @show(Stop { design: run.keys.press(@now(), steps) })
   if @now() != before { saved = @own() }
   @run = run
 }

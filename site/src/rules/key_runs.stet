@@ -7,31 +7,25 @@ import ./handles { Handle }
 
 const steps_per_unit = 100.0
 
-pub type KeyRun { handle: Handle, reach: Reach, before: Design, steps: Int = 0 }
+pub type KeyRun { pub readonly handle: Handle, pub readonly reach: Reach, steps: Int = 0 }
 
-pub fn KeyRun.design(self) -> Design { @design_at(@steps) }
+pub fn KeyRun.new(handle: Handle, reach: Reach) -> KeyRun { KeyRun { handle, reach } }
 
-fn KeyRun.design_at(self, steps: Int) -> Design {
-  @handle.moved(@before, F64(steps) / steps_per_unit, @reach)
+pub fn KeyRun.design(self, before: Design) -> Design { @design_at(before, @steps) }
+
+fn KeyRun.design_at(self, before: Design, steps: Int) -> Design {
+  @handle.moved(before, F64(steps) / steps_per_unit, @reach)
 }
 
-// The run that a press on this handle belongs to. The last one goes on if nothing else has changed.
-pub fn resumed(last: KeyRun?, now: Design, handle: Handle, reach: Reach) -> KeyRun {
-  claim result.design() == now and result.handle == handle and result.reach == reach
-
-  if last is some(run) and run.handle == handle and run.reach == reach and run.design() == now {
-    return run
-  }
-
-  KeyRun { handle, reach, before: now }
-}
-
-// Steps past a limit aren't counted, so the first press the other way is felt at once.
-pub fn KeyRun.press(edit self, steps: Int) {
-  claim @design() == (old self).design_at(old @steps + steps)
+// Returns the design that the run has now made of `before`. Steps past a limit aren't counted, so
+// the first press the other way is felt at once.
+pub fn KeyRun.press(edit self, before: Design, steps: Int) -> Design {
+  claim result == (old self).design_at(before, old @steps + steps) and result == @design(before)
+  claim @handle == old @handle and @reach == old @reach
 
   @steps += steps
-  reached = @design()
+  reached = @design(before)
   back = if @steps > 0 { -1 } else { 1 }
-  while @steps != 0 and @design_at(@steps + back) == reached { @steps += back }
+  while @steps != 0 and @design_at(before, @steps + back) == reached { @steps += back }
+  reached
 }

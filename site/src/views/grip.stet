@@ -15,7 +15,7 @@ pub view Grip(handle: Handle, label: Str, left: F64, top: F64) {
     class="grip {handle.curve().name}"
     class.upright={handle is :height(_)}
     class.aimed={presses.aimed == @mark}
-    class.held={editor.drag?.handle == handle}
+    class.held={editor.held_handle == handle}
     class.far-right={left > 72.0}
     style.left="{left}%"
     style.top="{top}%"
