@@ -1,39 +1,20 @@
-// The design that's being edited, its history, and the drag that's under way.
-import storage
-import widgets/toasts
+// The design that's being edited, the controls' ways to change it, and the drag that's under way.
 import ./drawing/paths { Pixel }
 import ./library
-import ./rules/challenges
+import ./notices
 import ./rules/design { Design, Reach }
-import ./rules/design_code
 import ./rules/handles { Handle }
-import ./rules/history { Action, History }
+import ./rules/history { Action }
 import ./rules/kept
 import ./rules/projection { Projection }
 import ./rules/scores
 import ./rules/standards { Standard }
+import ./saving
 
 // Each move bends `resting` afresh, so bringing the pointer back brings the design back.
 data Drag { handle: Handle, pointer: Int, origin: Pixel, bent: Design }
 
-// Each tab keeps its own design for a reload, and the one that changed last is what the next visit
-// opens with. One notice is enough for a browser that can't save.
-live saved = storage.slot<Text>("bend-a-world-map.design", "")
-
-live saved_for_tab =
-  storage.slot<Text>("bend-a-world-map.tab-design", "", area: :session, shows_notice: false)
-
-// The link that the tab is looking at, if any, which only a reload opens with.
-live link_for_tab =
-  storage.slot<Text>("bend-a-world-map.tab-link", "", area: :session, shows_notice: false)
-
-var history = History(
-  design_code.read(@saved_for_tab.value)
-    else design_code.read(@saved.value)
-    else Design(Standard.robinson.projection()),
-  link: design_code.read(@link_for_tab.value),
-)
-
+var history = saving.first_history()
 var drag: Drag? = none
 pub var reach = Reach.medium
 
@@ -52,9 +33,7 @@ pub live can_redo = @history.can_redo()
 task save_for_reload {
   restart on @history.now
 
-  now = @history.now
-  @saved_for_tab.set(design_code.write(now.own))
-  @link_for_tab.set(if now.shown == now.own { "" } else { design_code.write(now.shown) })
+  saving.save_for_reload(@history.now)
 }
 
 // Every action goes through here, and nothing else saves a design or announces a challenge.
@@ -66,8 +45,8 @@ fn apply(action: Action) {
 
   // A step to or from a link changes nothing of the student's, so it mustn't be saved over what
   // another tab has done since.
-  if is_change or now.own != before.own { @saved.set(design_code.write(now.own)) }
-  if is_change { announce_challenges(before.shown) }
+  if is_change or now.own != before.own { saving.save_for_next_visit(now.own) }
+  if is_change { notices.announce_challenges(before.shown.map, now.shown.map) }
 }
 
 // A drag that's still under way ends first, or its next move would wipe this action out.
@@ -110,18 +89,9 @@ pub fn blend_with(other: Projection) {
   claim never uses library.erase
 
   blended = @current.blended(other)
-  if blended == @current { toasts.show(why_unblended(other)) }
+  if blended == @current { notices.explain_unblended(@current, other) }
   change_to(blended)
   glide()
-}
-
-// The lock is the reason just when the same press would do something without it.
-fn why_unblended(other: Projection) -> Text {
-  if @current.with_lock(false).blended(other).map == @current.map {
-    "The two maps are too close to blend any further."
-  } else {
-    "The equal-area lock keeps the map as it is. Unlock it to blend the spacing too."
-  }
 }
 
 // While this runs, the styles ease the drawings into their new shapes. The design itself has
@@ -130,16 +100,6 @@ pub action glide() {
   restart if running
 
   await sleep(500ms)
-}
-
-// The list of challenges is usually out of sight while the map is being bent.
-fn announce_challenges(before: Design) {
-  met_before = challenges.met_by(before.map)
-  for challenge in challenges.met_by(@current.map) {
-    if not met_before.has(challenge) {
-      toasts.show("Challenge met: {challenge.title}", kind: :success)
-    }
-  }
 }
 
 // Only one handle is held at a time, so a second finger does nothing.

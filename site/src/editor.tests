@@ -5,6 +5,7 @@ import ./helpers {
   square_grid_tab,
 }
 import ./rules/design { Curve }
+import ./rules/design_code
 
 with test_tabs
 
