@@ -9,7 +9,6 @@ import ./editor
 import ./library
 import ./sharing
 import ./travel
-import ./views/compare { Comparison }
 import ./views/curves { Curves }
 import ./views/export { ExportDialog }
 import ./views/map_panel { MapPanel }
@@ -19,6 +18,7 @@ import ./views/notes { Notes }
 import ./views/probe { Probe }
 import ./views/routes { RouteCards }
 import ./views/score_cards { ScoreCards }
+import ./views/standings { Standings }
 import ./views/starts { Starts }
 
 const config = site.Config { base: "./" }
@@ -71,7 +71,7 @@ view Page() {
       </div>
       <RouteCards/>
       <MyDesigns/>
-      <Comparison/>
+      <Standings/>
     </main>
     <Notes/>
     <dialog.ConfirmDialog/>

@@ -1,7 +1,8 @@
 // A card for each score, with a scale that shows where the standard projections fall.
+import ../drawing/score_scales { along_scale }
 import ../editor
 import ../rivals { Rival }
-import ../rules/scores { Measure, Scores }
+import ../rules/scores { Measure }
 import ../rules/standards { Standard }
 
 pub view ScoreCards() {
@@ -44,16 +45,4 @@ view Difference(rival: Rival, measure: Measure) {
     </span>
     <span class="rival-name">"vs {rival.name}"</span>
   </p>
-}
-
-// How far along its scale a score is, as a percentage. One that's off the scale stays at the end.
-// Mercator's area error dwarfs the rest, so that scale goes by the square root.
-pub fn along_scale(score: Scores, measure: Measure) -> F64 {
-  share = match measure {
-    :area => (score.area / 200.0).sqrt()
-    :angle => score.angle / 45.0
-    :distance => score.distance / 60.0
-  }
-
-  (100.0 * min(share, 1.0)).round_to(1)
 }

@@ -1,16 +1,3 @@
-.comparison { display: grid; grid-template-columns: minmax(0, 1.1fr) minmax(0, 1.2fr) minmax(0, 0.8fr); gap: 1.25rem 2rem; }
-.comparison { --background: var(--panel); --row-background: var(--panel); }
-.comparison > div { display: flex; flex-direction: column; gap: 0.6rem; }
-
-@media (width < 70rem) {
-  .comparison { grid-template-columns: repeat(2, minmax(0, 1fr)); }
-  .comparison > :last-child { grid-column: 1 / -1; }
-}
-@media (width < 48rem) { .comparison { grid-template-columns: minmax(0, 1fr); } }
-
-/* The table grows with the kept designs, and its neighbors needn't grow as far. */
-figure, .challenges { max-height: 28rem; }
-
 figure { display: flex; flex: 1; flex-direction: column; margin: 0; color: var(--muted-foreground); font-size: 0.75rem; }
 figcaption { font-size: inherit; text-align: center; }
 .chart { position: relative; flex: 1; min-height: 16rem; margin: 0.5rem 1rem 1.5rem 2.2rem; border: solid var(--muted-foreground); border-width: 0 0 1px 1px; background: radial-gradient(at 0 100%, color-mix(in srgb, var(--good) 22%, transparent), transparent 55%); }
@@ -30,7 +17,6 @@ figcaption { font-size: inherit; text-align: center; }
 .chart svg { position: absolute; width: 100%; height: 100%; overflow: visible; }
 .chart path { stroke: var(--kept-tint); opacity: 0.45; vector-effect: non-scaling-stroke; }
 .kept-name { padding-inline: 0.15rem; border-radius: 0.2rem; translate: 0 -50%; color: var(--kept-tint); font-weight: 600; line-height: 1.2; background: var(--panel); overflow: hidden; }
-.chart .kept-name span { position: static; display: block; white-space: pre; }
 
 /* These labels would otherwise collide, or run off the chart. */
 .dot-gall_peters span { margin-top: -0.35rem; }
@@ -39,13 +25,3 @@ figcaption { font-size: inherit; text-align: center; }
 
 .chart-key { display: flex; flex-wrap: wrap; align-items: center; justify-content: center; gap: 0.2rem 1rem; margin: 0; padding: 0.35rem 0.7rem; border-radius: 0.5rem; background: var(--paper); font-size: 0.78rem; }
 .chart-key span { display: flex; align-items: center; gap: 0.45rem; }
-
-.kept-row { display: flex; align-items: center; gap: 0.45rem; color: var(--kept-tint); font-weight: 600; overflow-wrap: anywhere; white-space: pre-wrap; }
-.ranking :global(tr):has(.own-row) { --row-background: color-mix(in srgb, var(--ellipse) 12%, var(--panel)); font-weight: 700; }
-
-.challenges { display: grid; grid-template-columns: repeat(auto-fit, minmax(min(14rem, 100%), 1fr)); flex: 1; gap: 0.5rem; margin: 0; padding: 0; list-style: none; }
-li { display: flex; align-items: center; gap: 0.7rem; margin: 0; padding: 0.6rem 0.8rem; border-radius: 0.5rem; background: var(--paper); transition: background 200ms; }
-li :global(svg) { flex: none; width: 1.4rem; height: 1.4rem; color: var(--muted-foreground); }
-li p { margin: 0; color: var(--muted-foreground); font-size: 0.85rem; }
-.met { background: color-mix(in srgb, var(--good) 15%, var(--panel)); }
-.met :global(svg), .met strong { color: var(--good); }

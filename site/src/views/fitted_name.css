@@ -1,0 +1,1 @@
+span { display: block; white-space: pre; }
