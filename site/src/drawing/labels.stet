@@ -10,19 +10,18 @@ const gap = 3.0
 // Any more, and a phone would have no room for the start of a name.
 const end_columns = 6
 
-// Divides a name into its start, which is cut short first, and its end. The end is whole words if
-// the last one is short enough, and otherwise at least one whole character.
-fn start_and_end(name: Str) -> (Text, Text) {
-  var at: Int = name.size, word_start: Int? = none
+// How many characters make up a name's end, which is the last part to be cut short. That's whole
+// words if the last one is short enough, and otherwise at least one character.
+fn end_length(name: Str) -> Int {
+  var at: Int = name.size, count = 0, in_whole_words: Int? = none
   while at > 0 {
-    earlier = unicode.grapheme_start(name, at - 1)
-    if at < name.size and unicode.display_width(name[earlier..]) > end_columns { break }
-    at = earlier
-    if at == 0 or name[at - 1] == ' ' { word_start = at }
+    at = unicode.grapheme_start(name, at - 1)
+    if count > 0 and unicode.display_width(name[at..]) > end_columns { break }
+    count += 1
+    if at == 0 or name[at - 1] == ' ' { in_whole_words = count }
   }
 
-  cut = word_start else at
-  (name[..cut], name[cut..])
+  in_whole_words else count
 }
 
 // The name without more and more of its middle. Its start goes before its end does, and the first
@@ -30,7 +29,7 @@ fn start_and_end(name: Str) -> (Text, Text) {
 pub fn shortenings(name: Str) -> List<Text> {
   characters = unicode.graphemes(name).list()
   count = characters.size
-  end = min(unicode.grapheme_count(start_and_end(name).1), count - 2)
+  end = min(end_length(name), count - 2)
   var found = List<Text>()
   for kept in reverse 2..count {
     from_end = min(end, kept - 1)

@@ -23,17 +23,21 @@ test "twelve labels stay on the chart and apart, even if their dots are all in o
 }
 
 test "a name's end is up to six columns, in whole words or else whole characters" {
-  expect start_and_end("Wider shoulders, take 1") == ("Wider shoulders, ", "take 1")
-  expect start_and_end("Mine") == ("", "Mine")
-  expect start_and_end("世界地図その二") == ("世界地図", "その二")
-  expect start_and_end("Fair try") == ("Fair ", "try")
-  expect start_and_end("Mone\u{301}cran-2") == ("Mone\u{301}", "cran-2")
-  expect start_and_end("Flags 🇫🇷🇩🇪🇮🇹🇯🇵") == ("Flags 🇫🇷", "🇩🇪🇮🇹🇯🇵")
+  for (name, end) in [
+    ("Wider shoulders, take 1", "take 1"),
+    ("Mine", "Mine"),
+    ("世界地図その二", "その二"),
+    ("Fair try", "try"),
+    ("Mone\u{301}cran-2", "cran-2"),
+    ("Flags 🇫🇷🇩🇪🇮🇹🇯🇵", "🇩🇪🇮🇹🇯🇵"),
+  ] {
+    expect end_length(name) == unicode.grapheme_count(end)
+  }
 }
 
-test "dividing a name loses nothing, and leaves it an end" (name: Text) {
-  (start, end) = start_and_end(name)
-  expect start + end == name and end.is_empty() == name.is_empty()
+test "any name has an end, which is no longer than the name" (name: Text) {
+  expect end_length(name) <= unicode.grapheme_count(name)
+  expect (end_length(name) > 0) == not name.is_empty()
 }
 
 test "a name is shortened from the back of its start, and then from the front of its end" {

@@ -27,14 +27,12 @@ pub view TradeOff() {
       }
       <span class="ideal">"Only a globe is here"</span>
       for standard in Standard.all {
-        <Dot
-          name={standard.title}
-          score={scores.of_standard(standard)}
-          class="dot dot-{standard.name}"
-        />
+        <Dot score={scores.of_standard(standard)} class="dot-{standard.name}">
+          <span class.on-left={is_named_on_left(standard)}>{standard.title}</span>
+        </Dot>
       }
       <KeptDots/>
-      <Dot name="" score={editor.score} class="dot mine"/>
+      <Dot score={editor.score} class="mine"/>
     </div>
     <figcaption>"Area error across, and angle error up"</figcaption>
   </figure>
@@ -71,12 +69,15 @@ fn on_chart(score: Scores) -> Pixel {
   Pixel { x: along_scale(score, :area), y: 100.0 - along_scale(score, :angle) }
 }
 
+// Mercator's dot is so far to the right that its name would run off the chart.
+fn is_named_on_left(standard: Standard) -> Bool { standard is :mercator }
+
 // The words that are always on the chart: the note in its corner, and the standards' names.
 fn fixed_labels() -> List<Patch> {
   var patches: List<Patch> = [Patch { start: Pixel { x: 0.0, y: 97.0 }, width: 40.0 }]
   for standard in Standard.all {
     dot = on_chart(scores.of_standard(standard))
-    x = if standard is :mercator { dot.x - labels.width } else { dot.x }
+    x = if is_named_on_left(standard) { dot.x - labels.width } else { dot.x }
     patches.push(Patch { start: Pixel { x, y: dot.y }, width: labels.width })
   }
 
@@ -91,7 +92,7 @@ view KeptDots() {
     for index, dot in @dots key index { <path d={paths.line([dot, @starts[index]])}/> }
   </svg>
   for index, rival in rivals.kept_rivals {
-    <Dot name="" score={rival.score} class="dot kept" data-tip={rival.name}/>
+    <Dot score={rival.score} class="kept" data-tip={rival.name}/>
     <span
       class="kept-name"
       style.left="{@starts[index].x}%"
@@ -104,8 +105,13 @@ view KeptDots() {
   }
 }
 
-view Dot(name: Str, score: Scores, ...span) {
-  <span style.left="{along_scale(score, :area)}%" style.bottom="{along_scale(score, :angle)}%" ...>
-    <span>{name}</span>
+view Dot(score: Scores, children: view(), ...span) {
+  <span
+    class="dot"
+    style.left="{along_scale(score, :area)}%"
+    style.bottom="{along_scale(score, :angle)}%"
+    ...
+  >
+    children()
   </span>
 }
