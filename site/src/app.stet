@@ -9,6 +9,7 @@ import ./editor
 import ./library
 import ./sharing
 import ./travel
+import ./viewer
 import ./views/curves { Curves }
 import ./views/export { ExportDialog }
 import ./views/map_panel { MapPanel }
@@ -52,6 +53,7 @@ task let_go_on_blur {
     await Window.wait_for(["blur"])
     editor.finish_drag()
     travel.drop_pin()
+    viewer.let_go_of_globe()
   }
 }
 

@@ -12,7 +12,7 @@ import ./rules/standards { Standard }
 import ./saving
 
 // Each move bends `resting` afresh, so bringing the pointer back brings the design back.
-data Drag { handle: Handle, pointer: Int, origin: Pixel, bent: Design }
+pub data Drag { handle: Handle, pointer: Int, origin: Pixel, bent: Design }
 
 var history = saving.first_history()
 var drag: Drag? = none
@@ -113,8 +113,7 @@ pub fn grab(handle: Handle, event: PointerEvent) {
 
 // `across` and `up` are how many pixels on the screen stand for a change of 1 in a handle's value.
 pub fn pull(event: PointerEvent, across: F64, up: F64) {
-  held = @drag else return
-  if held.pointer != event.id { return }
+  held = held_by(event) else return
   offset = match held.handle {
     :on_curve(_, _) => (event.client_x - held.origin.x) / across
     :height(_) => (held.origin.y - event.client_y) / up
@@ -123,7 +122,9 @@ pub fn pull(event: PointerEvent, across: F64, up: F64) {
   @drag = Drag { ..held, bent: held.handle.moved(@resting, offset, @reach) }
 }
 
-pub fn is_held_by(event: PointerEvent) -> Bool { @drag?.pointer == event.id }
+pub fn held_by(event: PointerEvent) -> Drag? {
+  if @drag?.pointer == event.id { @drag } else { none }
+}
 
 pub fn finish_drag() {
   if @drag.take() is some(held) { apply(:change(held.bent)) }

@@ -40,9 +40,8 @@ pub fn pick_up(pin: Pin, event: PointerEvent, offset: Pixel) {
   @carry = Carry { pin, pointer: event.id, offset, before: place_of(pin) }
 }
 
-pub fn carried_by(event: PointerEvent) -> Carry? {
-  held = try @carry
-  if held.pointer == event.id { held } else { none }
+pub fn held_by(event: PointerEvent) -> Carry? {
+  if @carry?.pointer == event.id { @carry } else { none }
 }
 
 pub fn drop_pin() { @carry = none }

@@ -1,4 +1,4 @@
-import test_tabs { BrowserTab, css, open_tab, role }
+import test_tabs { BrowserTab, css, open_tab, role, wait }
 import ./helpers {
   breaks, degree_on_screen, drag_by, drawn_lines, is_at, is_on, link_to, on_square_grid, placed_at,
   pull, square_grid_tab, touch_tab,
@@ -148,6 +148,14 @@ test "the keys move a pin, and the card says when there's no single shortest rou
   expect tab.name_of(css(".pin-b")) == "Pin B, at 42°S, 102°E"
   expect tab.texts(css(".card-first .shortest")) == ["20,020 km"]
   expect tab.has_text(css(".card-first"), "One of many equally short")
+}
+
+test "a pin is a button, and Space on it doesn't scroll the page" {
+  tab = square_grid_tab()
+  top = tab.bounding_box(css("h1")).y
+  tab.press_in(role(:button, "Pin B, at 40°N, 84°E"), "space")
+  wait(1s)
+  expect tab.bounding_box(css("h1")).y == top
 }
 
 test "choosing a card brings hidden routes back" {

@@ -20,6 +20,9 @@ pub var shows_routes = true
 var aim = Place.at(45, 15)
 pub live probe = Place.snapped(@aim.latitude, @aim.longitude)
 
+// The pointer that's turning the globe.
+pub var globe_pointer: Int? = none
+
 // During a drag the map keeps its scale, so that a handle stays under the pointer. It only shrinks
 // if it would otherwise leave the frame.
 pub live resting_map = editor.resting.map
@@ -46,6 +49,12 @@ pub fn show_routes(is_on: Bool) {
 }
 
 pub fn point_at(place: Place) { @aim = place }
+
+pub fn hold_globe(event: PointerEvent) {
+  if event.button == 0 { @globe_pointer = event.id }
+}
+
+pub fn let_go_of_globe() { @globe_pointer = none }
 
 pub fn move_probe(north: Int, east: Int) {
   @aim = Place {

@@ -22,7 +22,7 @@ fn point_under(event: PointerEvent, offset: Pixel = Pixel { x: 0.0, y: 0.0 }) ->
 }
 
 fn follow_pointer(event: PointerEvent) {
-  if travel.carried_by(event) is some(held) { carry(held, event) }
+  if travel.held_by(event) is some(held) { carry(held, event) }
   if editor.held_handle is none { aim_probe(event) } else { pull(event) }
 }
 

@@ -1,5 +1,6 @@
-// Gives a press to the handle or the pin whose middle is nearest. Where they crowd together, the
-// browser would give it to whichever is on top.
+// Taking hold of a handle or a pin with a pointer, and letting go of it. A press goes to the one
+// whose middle is nearest. Where they crowd together, the browser would give it to whichever is on
+// top.
 import browser
 import ../drawing/paths { Pixel }
 import ../editor
@@ -15,9 +16,27 @@ data Drawn { mark: Mark, element: HTMLElement }
 var drawn: List<Drawn> = []
 
 // The one that a press would take now.
-pub var aimed: Mark? = none
+var aimed: Mark? = none
 
-pub fn enlist(mark: Mark, element: HTMLElement) {
+// The element that a handle or a pin is drawn as.
+pub view Pressable(mark: Mark, children: view(), ...div) {
+  <div
+    class.aimed={@aimed == mark}
+    tabindex="0"
+    on.mount={enlist(mark, element)}
+    on.pointerenter={aim(mark, event)}
+    on.pointermove={aim(mark, event)}
+    on.pointerleave={@aimed = none}
+    on.pointerdown={press(mark, event)}
+    on.pointerup={let_go(mark, event)}
+    on.pointercancel={take_back(mark, event)}
+    ...
+  >
+    children()
+  </div>
+}
+
+fn enlist(mark: Mark, element: HTMLElement) {
   @drawn.retain(other => other.mark != mark)
   @drawn.push(Drawn { mark, element })
 }
@@ -39,14 +58,12 @@ fn nearest(on_top: Mark, event: PointerEvent) -> Drawn {
   }) else panic("the one on top is drawn")
 }
 
-pub fn aim(on_top: Mark, event: PointerEvent) {
-  is_held = editor.is_held_by(event) or travel.carried_by(event) is not none
+fn aim(on_top: Mark, event: PointerEvent) {
+  is_held = editor.held_by(event) is not none or travel.held_by(event) is not none
   @aimed = if is_held { on_top } else { nearest(on_top, event).mark }
 }
 
-pub fn look_away() { @aimed = none }
-
-pub fn press(on_top: Mark, event: PointerEvent) {
+fn press(on_top: Mark, event: PointerEvent) {
   taken = nearest(on_top, event)
   match taken.mark {
     :grip(handle, _) => editor.grab(handle, event)
@@ -61,5 +78,19 @@ pub fn press(on_top: Mark, event: PointerEvent) {
     event.prevent_default()
     taken.element.focus(focus_visible: false, prevent_scroll: true)
     taken.element.set_pointer_capture(event.id)
+  }
+}
+
+fn let_go(mark: Mark, event: PointerEvent) {
+  match mark {
+    :grip(_, _) => if editor.held_by(event) is not none { editor.finish_drag() }
+    :pin(_, _) => if travel.held_by(event) is not none { travel.drop_pin() }
+  }
+}
+
+fn take_back(mark: Mark, event: PointerEvent) {
+  match mark {
+    :grip(_, _) => if editor.held_by(event) is not none { editor.cancel_drag() }
+    :pin(_, _) => if travel.held_by(event) is not none { travel.put_back() }
   }
 }

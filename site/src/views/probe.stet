@@ -37,26 +37,17 @@ pub view ProbeEllipse() {
 }
 
 view Globe() {
-  var turning_pointer: Int? = none
   live seen = Ball.facing(viewer.probe)
-
-  // A button that's let go in another window is never reported.
-  task let_go_on_blur {
-    loop {
-      await Window.wait_for(["blur"])
-      @turning_pointer = none
-    }
-  }
 
   <svg
     viewBox="-102 -102 204 204"
     role="img"
     tabindex="0"
     aria-label="The globe. Drag it, or use the arrow keys, to turn it"
-    on.pointerdown={if event.button == 0 { @turning_pointer = event.id }}
-    on.pointermove={if @turning_pointer == event.id { turn(event) }}
-    on.pointerup={@turning_pointer = none}
-    on.pointercancel={@turning_pointer = none}
+    on.pointerdown={viewer.hold_globe(event)}
+    on.pointermove={if viewer.globe_pointer == event.id { turn(event) }}
+    on.pointerup={viewer.let_go_of_globe()}
+    on.pointercancel={viewer.let_go_of_globe()}
     on.keydown={
       (north, east) = arrows.step(event) else return
       viewer.move_probe(north * degree, east * degree)

@@ -9,7 +9,6 @@
   place-items: center;
   width: var(--pin-size, 1.3rem);
   height: var(--pin-size, 1.3rem);
-  min-height: 0;
   translate: -50% -50%;
   border: 1.5px solid var(--ink);
   border-radius: 50%;
@@ -21,6 +20,8 @@
   cursor: grab;
   touch-action: none;
   user-select: none;
+  -webkit-tap-highlight-color: transparent;
+  transition: background-color 100ms, color 100ms;
 }
 .pin.chosen { background: var(--ink); color: var(--panel); }
 .pin.aimed { z-index: 1; }

@@ -1,5 +1,4 @@
 // The routes: their lines and pins on the map, and a card of figures for each.
-import browser
 import ../drawing/paths
 import ../drawing/sheet
 import ../editor
@@ -8,7 +7,7 @@ import ../rules/routes { Route }
 import ../travel { Pin, Trip }
 import ../viewer
 import ./arrows
-import ./presses { Mark }
+import ./presses { Pressable }
 
 pub view RouteLines() {
   live chosen = travel.route_of(travel.chosen)
@@ -38,30 +37,25 @@ pub view Pins() {
 
 view PinButton(trip: Trip, pin: Pin) {
   live at = viewer.paper.pixel_of(travel.place_of(pin))
-  live mark = Mark.pin(trip, pin)
 
-  <button
-    class="plain pin pin-{pin.name}"
+  <Pressable
+    mark={:pin(trip, pin)}
+    class="pin pin-{pin.name}"
     class.chosen={travel.chosen == trip}
-    class.aimed={presses.aimed == @mark}
     style.left="{100.0 * @at.x / sheet.width}%"
     style.top="{100.0 * @at.y / sheet.height}%"
+    role="button"
     aria-label="Pin {pin.letter()}, at {travel.place_of(pin).text()}"
     on.focus={travel.choose(trip)}
-    on.mount={presses.enlist(@mark, element)}
-    on.pointerenter={presses.aim(@mark, event)}
-    on.pointermove={presses.aim(@mark, event)}
-    on.pointerleave={presses.look_away()}
-    on.pointerdown={presses.press(@mark, event)}
-    on.pointerup={if travel.carried_by(event) is not none { travel.drop_pin() }}
-    on.pointercancel={if travel.carried_by(event) is not none { travel.put_back() }}
-    on.keydown={press(pin, event)}
+    on.keydown={move_by_key(pin, event)}
   >
     {pin.letter()}
-  </button>
+  </Pressable>
 }
 
-fn press(pin: Pin, event: KeyEvent) {
+fn move_by_key(pin: Pin, event: KeyEvent) {
+  // As on any button, Space doesn't scroll the page.
+  if event.key == " " { event.prevent_default() }
   (north, east) = arrows.step(event) else return
   place = travel.place_of(pin)
   travel.put(pin, place.latitude + north * degree, place.longitude + east * degree)
