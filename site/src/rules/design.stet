@@ -93,7 +93,11 @@ fn Design.least(self, curve: Curve, index: Int) -> Int {
   true_length = (globe.true_length(index) + globe.true_length(index + 1)) / 2
 
   // With the lock on, tighter spacing would call for parallels that are too long.
-  if @is_locked { true_length * one / max_length } else { true_length / 5 }
+  if @is_locked { return true_length * one / max_length }
+
+  // Any spacing keeps the parallels in order, but with next to none they'd be drawn as one line. A
+  // fifth of the true length leaves a gap, and is well below the locked limit of two thirds.
+  true_length / 5
 }
 
 // Pulls a curve to `target` at one parallel, or as near as it can go. Its neighbors come along,
@@ -154,6 +158,11 @@ fn bell(offset: F64, reach: Reach) -> F64 {
   }
 }
 
+// A height adds up the spacings below it, so only the part of a pull that lands there moves it.
+// This is about half the narrow reach. Nine tenths of a narrow pull then land below the parallel,
+// and the bands right under it are still bent.
+const degrees_below_height = 8
+
 // Moves a parallel to the height `target`, or as near as it can go, by bending the spacing just
 // below it. So the parallels above are pushed along, and none can be overtaken.
 pub fn Design.raised(self, parallel: Parallel, target: Int, reach: Reach) -> Design {
@@ -164,7 +173,7 @@ pub fn Design.raised(self, parallel: Parallel, target: Int, reach: Reach) -> Des
 
   latitude = parallel * degree
   if target == @map.height_at(latitude) { return self }
-  below = max(parallel - 8, 0)
+  below = max(parallel - degrees_below_height, 0)
   var low = 0, high = max_spacing
   while high - low > 1 {
     middle = (low + high) / 2
@@ -185,12 +194,6 @@ pub fn Design.blended(self, other: Projection) -> Design {
   claim result.is_locked == @is_locked and result.map.lengths == mean.lengths
   claim if not @is_locked or is_equal_area(mean) { result.map == mean }
 
-  // No parallel is pushed away from the other's length, or past it.
-  claim every parallel in 0..=90 {
-    (own, theirs) = (@map.lengths[parallel], other.lengths[parallel])
-    min(own, theirs) <= result.map.lengths[parallel] <= max(own, theirs)
-  }
-
   map = projection.halfway(@map, other)
   if @is_locked and not is_equal_area(map) { return @with_curve(:length, Curve.length.values(map)) }
   Design { map, is_locked: @is_locked }
@@ -205,10 +208,14 @@ pub fn Design.smoothed(self) -> Design {
   with_lengths.with_curve(:spacing, blurred(Curve.spacing.values(@map)))
 }
 
+// This many spread each value over about 4.5° each way. So a press of Smooth takes about a fifth
+// off the bump from a narrow pull, and hardly changes a wide one.
+const blur_passes = 40
+
 // Each pass moves every value toward its neighbors. The last stays, so a pointed pole stays one.
 fn blurred(values: [Int]) -> List<Int> {
   var smooth = values.map(value => value)
-  for _ in 0..40 {
+  for _ in 0..blur_passes {
     smooth = List.filled_by(values.size, index => {
       if index == values.size - 1 { return smooth[index] }
       (smooth[(index - 1).abs()] + 2 * smooth[index] + smooth[index + 1] + 2) / 4

@@ -95,12 +95,6 @@ pub fn split(line: [Place]) -> List<Leg> {
 
   // The line is all there, and is only broken from one edge to the same latitude on the other.
   claim draws(result, line)
-  claim result.size >= 1 and result[0].from == line[0]
-  claim result[result.size - 1].to == line[line.size - 1]
-  claim every place in line[1..] {
-    any leg in result { leg.to == place }
-  }
-
   claim every at in 1..result.size { joins(result[at - 1], result[at]) }
 
   // It's broken just if it crosses.
