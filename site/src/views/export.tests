@@ -1,5 +1,5 @@
-import test_tabs { css }
-import ../helpers { square_grid_tab }
+import test_tabs { css, open_tab, wait }
+import ../helpers { notices, reading, shown_scores, square_grid_tab }
 
 with test_tabs
 
@@ -37,4 +37,21 @@ test "the preview's last column is no further from its neighbor than the others 
   widths = tab.bounding_boxes(css(".preview th")).map(box => box.width)
   expect widths.size >= 6 and widths.all(width => width.is_near(widths[0], 2.0))
   expect widths.sum() <= tab.bounding_box(css(".preview")).width + 1.0
+}
+
+test "README.md's example works as it's shown" {
+  tab = open_tab("/")
+  for control in ["Equal Earth", "Lock equal area"] { tab.click(control) }
+  wait(1s)
+  expect reading(tab, "Length at 60°") == "0.65" and reading(tab, "Spacing at 60°") == "0.77"
+  tab.click("Length at 60°")
+  tab.press("shift+right")
+  expect reading(tab, "Length at 60°") == "0.75" and reading(tab, "Spacing at 60°") == "0.67"
+  expect shown_scores(tab) == ["0.0%", "26.9°", "37.2%"]
+  expect notices(tab) == ["Challenge met: Fair and shapely"]
+
+  for button in ["Export table", "Download CSV"] { tab.click(button) }
+  file = tab.downloads()[0]
+  expect file.name == "projection-parallels-5.csv"
+  expect file.text().lines()[13] == "60,0.74905,0.668,2.35322,1.05462,1.000"
 }
