@@ -50,7 +50,7 @@ stops with an error. The next section gives the rules in full.
 | Links | New and earlier links open their own design, and a new one with a character wrong, added or missing, or cut short, opens nothing. | The page then says so, and changes nothing. |
 | Kept designs | An entry reads back exactly, just the right names are refused, and the right entry is made for a new name, a name in use or a renaming. Storing or erasing one touches no other, fails if the browser refuses, and is only done by Keep, Rename and Delete. | Those three ask first where they should, and act on the right entry. Matching names, the list's order, noticing damage and hearing other tabs work. |
 | Blending | The lengths become the means. So do the spacings, unless the lock prevents it, and then they pass the check. | One Undo takes it back, and it changes nothing else. |
-| Routes | The strokes run from pin to pin through all the route's points, and are split just as the rule says. | The points follow the great circle, and the shortest distances are right. A straight line's length matches a slow sum, to 1 km on the standards and 0.5% on the most jagged maps. |
+| Routes | The strokes run from pin to pin through all the route's points, and are split just as the rule says. | The points follow the great circle, and the shortest distances are right. A straight line's length matches the rhumb line and a slow sum, to 1 km on the standards and 0.5% on the most jagged maps. |
 
 Comparing, the names on the chart, the export and the other controls are only tested.
 
